@@ -1,0 +1,24 @@
+// Who has come tonight, what they've asked for, and which roles the game needs.
+
+pub const max_friends = 16
+pub const max_side_size = max_friends / 2
+
+// Positions in a Night's lists. Each role has a seat, so there are no more roles than a side holds.
+pub type FriendId = Int where 0 <= it < max_friends
+pub type RoleId = Int where 0 <= it < max_side_size
+
+pub type Side = red | blue
+
+// How many friends play a role on each side.
+pub type Seats = Int where 1 <= it <= max_side_size
+pub data Role { name: Text, seats: Seats }
+
+pub data Friend {
+  name: Text,
+  refused: List<RoleId> = [],
+  party: FriendId,          // Friends who asked to stay together have the same party.
+  last_side: Side? = none,  // This is none if they didn't play last night.
+}
+
+pub data Night { roles: List<Role>, friends: List<Friend> }
+  where roles.size <= max_side_size and friends.size <= max_friends
