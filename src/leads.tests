@@ -1,0 +1,36 @@
+fn set_of(members: [Lead]) -> Leads {
+  var leads = Leads.empty()
+  for lead in members { leads.add_shifted(Leads.level(), lead) }
+  leads
+}
+
+test "a set has just the leads that were added" (members: List<Lead>) {
+  leads = set_of(members)
+  for lead in -max_lead - 70..=max_lead + 70 {
+    expect leads.has(lead) == members.any(member => member == lead)
+  }
+}
+
+test "shifting moves every lead, and keeps what was there" (
+  kept: List<Lead>,
+  moved: List<Lead>,
+  change: Lead,
+) {
+  var leads = set_of(kept)
+  leads.add_shifted(set_of(moved), change)
+  for lead in -max_lead..=max_lead {
+    expect leads.has(lead) == (kept.has(lead) or moved.any(each => each + change == lead))
+  }
+}
+
+test "the closest pair is as close as any" (left: List<Lead>, right: List<Lead>) {
+  gaps = left.flat_map(a => right.map(b => (a + b).abs()))
+  pair = closest_pair(set_of(left), set_of(right))
+  expect pair.map(((a, b)) => (a + b).abs()) == gaps.min()
+  if pair is some((a, b)) { expect left.has(a) and right.has(b) }
+}
+
+test "the largest leads are paired too" {
+  expect closest_pair(set_of([800]), set_of([800])) == (800, 800)
+  expect closest_pair(set_of([-800]), set_of([-800, 800])) == (-800, 800)
+}
