@@ -22,3 +22,8 @@ pub data Friend {
 
 pub data Night { roles: List<Role>, friends: List<Friend> }
   where roles.size <= max_side_size and friends.size <= max_friends
+
+pub fn Night.side_size(self) -> Int { @roles.sum(role => role.seats) }
+
+// How many friends have to sit out. This is negative if too few have come.
+pub fn Night.spare_friends(self) -> Int { @friends.size - 2 * @side_size() }

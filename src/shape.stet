@@ -1,0 +1,80 @@
+// All that matters about a partial lineup, apart from its lead. Two partial lineups of the same
+// friends with the same Shape can be finished in the same ways, and repeat as many teammates.
+import ./lineup { Place }
+import ./night { FriendId, Night, RoleId, Side, max_friends, max_side_size }
+
+// A slot is a Place as a number: red's roles, then blue's, and then the bench.
+const bench = 2 * max_side_size
+const slot_count = bench + 1
+type Slot = Int where 0 <= it <= bench
+
+fn slot_of(place: Place) -> Slot {
+  match place {
+    :plays(:red, role) => role
+    :plays(:blue, role) => max_side_size + role
+    :sits_out => bench
+  }
+}
+
+// Where the rest of a party has to go. A party is free until one of it is placed, and again once
+// all of it is, so that finished parties don't keep shapes apart.
+type Pledge = free | red | blue | bench
+
+table pledge_of(side: Side?) -> Pledge {
+  some(:red)  => :red
+  some(:blue) => :blue
+  none        => :bench
+}
+
+// The part of a Shape that decides which partial lineups of the other half it can be joined to.
+pub type Edge { taken: [u8; slot_count], pledges: [Pledge; max_friends] }
+
+pub type Shape { pub readonly edge: Edge }
+
+pub fn Shape.empty() -> Shape {
+  Shape { edge: Edge { taken: [0; slot_count], pledges: [:free; max_friends] } }
+}
+
+// How many friends each slot holds in a whole lineup.
+pub type Room { sizes: [u8; slot_count] }
+
+// Returns none if too few friends have come to fill both sides.
+pub fn Room.of(night: Night) -> Room? {
+  var sizes = [u8(0); slot_count]
+  sizes[bench] = try u8.of(night.spare_friends())
+  for id, role in night.roles {
+    sizes[slot_of(:plays(:red, id))] = u8(role.seats)
+    sizes[slot_of(:plays(:blue, id))] = u8(role.seats)
+  }
+
+  Room { sizes }
+}
+
+// One friend's turn to be placed.
+pub data Turn {
+  id: FriendId,
+  party: FriendId,
+  is_party_finished: Bool,  // The rest of the party has been placed already, in this half.
+}
+
+// Returns the shape with one more friend in it, unless the place is full or would part a party.
+pub fn Shape.with_friend(self, room: Room, turn: Turn, place: Place) -> Shape? {
+  slot = slot_of(place)
+  if @edge.taken[slot] >= room.sizes[slot] { return none }
+
+  pledge = pledge_of(place.side())
+  if @edge.pledges[turn.party] != :free and @edge.pledges[turn.party] != pledge { return none }
+
+  var next = self
+  next.edge.taken[slot] += 1
+  next.edge.pledges[turn.party] = if turn.is_party_finished { :free } else { pledge }
+  next
+}
+
+// The edge that the other half has to have: it takes the seats that are left, and puts the parties
+// that span both halves in the same places.
+pub fn Edge.counterpart(self, room: Room) -> Edge {
+  var taken = room.sizes
+  for slot in 0..slot_count { taken[slot] -= @taken[slot] }
+  Edge { taken, pledges: @pledges }
+}
