@@ -39,7 +39,7 @@ fn turn_of(night: Night, id: FriendId, placed: [FriendId]) -> Turn {
     if friend.party == party and not placed.has(other) { is_party_finished = false }
   }
 
-  Turn { id, party, is_party_finished }
+  Turn { id, party, last_side: night.friends[id].last_side, is_party_finished }
 }
 
 fn choices_of(night: Night, ratings: Ratings, id: FriendId) -> List<Choice> {

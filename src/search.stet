@@ -1,11 +1,11 @@
 // Finds the best lineup by meeting in the middle: it lists the partial lineups of each half of the
 // group, and joins the two that fit together and best cancel each other's lead.
-import ./balance { Ratings }
+import ./balance { Cost, Ratings }
 import ./half { Half, Partials }
 import ./leads { Lead, closest_pair }
 import ./lineup { Place, find_fault, is_legal }
 import ./night { FriendId, Night }
-import ./shape { Edge, Room, Shape }
+import ./shape { Edge, Room, Shape, joined_repeats }
 
 // Returns none if no lineup keeps the rules.
 pub fn best_lineup(night: Night, ratings: Ratings) -> List<Place>? {
@@ -24,14 +24,24 @@ pub fn best_lineup(night: Night, ratings: Ratings) -> List<Place>? {
   places
 }
 
-// Any order gives a best lineup. Placing a party in one go makes far fewer shapes.
+// Any order gives a best lineup. There are far fewer shapes if each party is placed in one go, and
+// if last night's teammates are in the same half.
 fn placing_order(night: Night) -> List<FriendId> {
   ids: List<FriendId> = List.filled_by(night.friends.size, id => id)
-  ids.sorted_by(id => night.friends[id].party)
+  ids.sorted_by(id => {
+    party = night.friends[id].party
+    (last_night_rank(night, party), party)
+  })
+}
+
+// Parties from last night's red side come first, and those from its blue side last.
+fn last_night_rank(night: Night, party: FriendId) -> Int {
+  night.friends.count(friend => friend.party == party and friend.last_side == :blue)
+    - night.friends.count(friend => friend.party == party and friend.last_side == :red)
 }
 
 data Partial { shape: Shape, lead: Lead }
-data Join { left: Partial, right: Partial, gap: Int }
+data Join { left: Partial, right: Partial, cost: Cost }
 
 fn best_join(room: Room, left: Partials, right: Partials) -> Join? {
   by_edge = shapes_by_edge(right)
@@ -39,12 +49,12 @@ fn best_join(room: Room, left: Partials, right: Partials) -> Join? {
   for shape, leads in left {
     for other in by_edge.get(shape.edge.counterpart(room)) else continue {
       (lead, other_lead) = closest_pair(leads, right[other]) else continue
-      gap = (lead + other_lead).abs()
-      if best is some(join) and join.gap <= gap { continue }
+      cost = Cost { gap: (lead + other_lead).abs(), repeats: joined_repeats(shape, other) }
+      if best is some(join) and join.cost <= cost { continue }
       best = Join {
         left: Partial { shape, lead },
         right: Partial { shape: other, lead: other_lead },
-        gap,
+        cost,
       }
     }
   }

@@ -29,9 +29,9 @@ fn side_in(place: Place) -> Side? {
   if place is :plays(side, _) { side } else { none }
 }
 
-// Returns the gap, or none if the lineup parts a party.
-fn judge(night: Night, ratings: Ratings, places: [Place]) -> Int? {
-  var lead = 0
+// Returns the gap and the repeated pairs, or none if the lineup parts a party.
+fn judge(night: Night, ratings: Ratings, places: [Place]) -> (Int, Int)? {
+  var lead = 0, pairs = 0
   for a, friend in night.friends {
     if places[a] is :plays(side, role) {
       lead += if side == :red { ratings[a][role] } else { -ratings[a][role] }
@@ -40,16 +40,18 @@ fn judge(night: Night, ratings: Ratings, places: [Place]) -> Int? {
     for b in 0..a {
       is_same_place = side_in(places[a]) == side_in(places[b])
       if friend.party == night.friends[b].party and not is_same_place { return none }
+      were_teammates = friend.last_side != none and friend.last_side == night.friends[b].last_side
+      if were_teammates and is_same_place and places[a] != :sits_out { pairs += 1 }
     }
   }
 
-  lead.abs()
+  (lead.abs(), pairs)
 }
 
 fn expect_best(night: Night, ratings: Ratings) {
   found = best_lineup(night, ratings)
   var places = List.filled(night.friends.size, Place.sits_out)
-  var best: Int? = none, is_listed = false
+  var best: (Int, Int)? = none, is_listed = false
   each_lineup(night, all_seats(night), edit places, lineup => {
     cost = judge(night, ratings, lineup) else return
     if best is none or best is some(least) and cost < least { best = cost }
@@ -57,7 +59,7 @@ fn expect_best(night: Night, ratings: Ratings) {
   })
 
   expect is_listed == (best is not none)
-  expect found.map(chosen => judge(night, ratings, chosen) else -1) == best
+  expect found.map(chosen => judge(night, ratings, chosen) else (-1, -1)) == best
 }
 
 const games: List<List<Int>> = [[1], [2], [1, 1], [3], [2, 1], [1, 1, 1]]
@@ -112,5 +114,18 @@ test "two parties of eight give the widest gap there can be" {
   }
 
   ratings: Ratings = List.filled_by(16, id => [100 * (id % 2)])
-  expect judge(night, ratings, best_lineup(night, ratings) else []) == 800
+  expect judge(night, ratings, best_lineup(night, ratings) else []) == (800, 0)
+}
+
+test "last night's teams are broken up, but only if that costs nothing" {
+  last_sides: [Side; 4] = [:red, :red, :blue, :blue]
+  night = Night {
+    roles: [Role { name: "any", seats: 2 }],
+    friends: List.filled_by(4, id => Friend { name: "{id}", party: id, last_side: last_sides[id] }),
+  }
+
+  tied: Ratings = [[60], [40], [60], [40]]
+  expect judge(night, tied, best_lineup(night, tied) else []) == (0, 0)
+  untied: Ratings = [[61], [39], [60], [40]]
+  expect judge(night, untied, best_lineup(night, untied) else []) == (0, 2)
 }

@@ -29,10 +29,24 @@ table pledge_of(side: Side?) -> Pledge {
 // The part of a Shape that decides which partial lineups of the other half it can be joined to.
 pub type Edge { taken: [u8; slot_count], pledges: [Pledge; max_friends] }
 
-pub type Shape { pub readonly edge: Edge }
+// A cohort is those who shared one side last night and share one tonight.
+const cohort_count = 4
+type Cohort = Int where 0 <= it < cohort_count
+
+table cohort_of(last_night: Side, tonight: Side) -> Cohort {
+  :red  | :red  => 0
+  :red  | :blue => 1
+  :blue | :red  => 2
+  :blue | :blue => 3
+}
+
+pub type Shape { pub readonly edge: Edge, cohorts: [u8; cohort_count] }
 
 pub fn Shape.empty() -> Shape {
-  Shape { edge: Edge { taken: [0; slot_count], pledges: [:free; max_friends] } }
+  Shape {
+    edge: Edge { taken: [0; slot_count], pledges: [:free; max_friends] },
+    cohorts: [0; cohort_count],
+  }
 }
 
 // How many friends each slot holds in a whole lineup.
@@ -54,6 +68,7 @@ pub fn Room.of(night: Night) -> Room? {
 pub data Turn {
   id: FriendId,
   party: FriendId,
+  last_side: Side?,
   is_party_finished: Bool,  // The rest of the party has been placed already, in this half.
 }
 
@@ -68,6 +83,10 @@ pub fn Shape.with_friend(self, room: Room, turn: Turn, place: Place) -> Shape? {
   var next = self
   next.edge.taken[slot] += 1
   next.edge.pledges[turn.party] = if turn.is_party_finished { :free } else { pledge }
+  if turn.last_side is some(last_night) and place is :plays(tonight, _) {
+    next.cohorts[cohort_of(last_night, tonight)] += 1
+  }
+
   next
 }
 
@@ -77,4 +96,15 @@ pub fn Edge.counterpart(self, room: Room) -> Edge {
   var taken = room.sizes
   for slot in 0..slot_count { taken[slot] -= @taken[slot] }
   Edge { taken, pledges: @pledges }
+}
+
+// How many pairs of last night's teammates are teammates again, once two halves are joined.
+pub fn joined_repeats(left: Shape, right: Shape) -> Int {
+  var pairs = 0
+  for cohort in 0..cohort_count {
+    size = Int(left.cohorts[cohort]) + right.cohorts[cohort]
+    pairs += size * (size - 1) / 2
+  }
+
+  pairs
 }
