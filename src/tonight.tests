@@ -1,0 +1,62 @@
+const whole_file = `
+  {
+    "roles": {"tank": 1, "damage": 2},
+    "friends": [
+      {"name": "Ann", "refuses": ["damage"]}, {"name": "Bo"}, {"name": "Cy"}, {"name": "Di"}
+    ],
+    "together": [["Bo", "Di"], [], ["Di", "Ann"]],
+    "last_night": {"red": ["Cy", "Gone"], "blue": ["Ann"]}
+  }
+  `
+
+fn read_with(part: Str, replacement: Str) -> Night { read(whole_file.replace(part, replacement)) }
+
+test "names become roles, parties and last night's sides" {
+  expect read(whole_file) == Night {
+    roles: [Role { name: "tank", seats: 1 }, Role { name: "damage", seats: 2 }],
+    friends: [
+      Friend { name: "Ann", refused: [1], party: 1, last_side: :blue },
+      Friend { name: "Bo", party: 1 },
+      Friend { name: "Cy", party: 2, last_side: :red },
+      Friend { name: "Di", party: 1 },
+    ],
+  }
+}
+
+test "a misspelled wish is refused, and not ignored" {
+  expect read_with(`["damage"]`, `["dmg"]`) fails Problem.unknown_role("Ann", "dmg")
+  expect read_with(`["Bo", "Di"]`, `["Bo", "di"]`) fails Problem.unknown_friend("di")
+  expect read_with("refuses", "refuse") fails json.Error { .. }
+  expect read_with("together", "togther") fails json.Error { .. }
+}
+
+test "a name means one friend, or one role" {
+  expect read_with(`"name": "Cy"`, `"name": "Bo"`) fails Problem.listed_twice("Bo")
+  expect read_with(`"name": "Cy"`, each(`"name": ""`, `"name": "Cy "`)) fails json.Error { .. }
+  expect read_with("Gone", "Ann") fails Problem.on_both_sides("Ann")
+  expect read_with(`"damage": 2`, `"tank": 2`) fails json.Error { .. }
+}
+
+test "a side has one to eight seats" {
+  expect read_with(`"tank": 1, "damage": 2`, "") fails Problem.no_roles
+  expect read_with(`"tank": 1`, `"tank": 0`) fails json.Error { .. }
+  expect read_with(`"tank": 1`, `"tank": 6`).side_size() == 8
+  expect read_with(`"tank": 1`, `"tank": 7`) fails Problem.side_too_large(9)
+}
+
+fn read_with_more_friends(count: Size) -> Night {
+  entries = List.filled_by(count, n => "\{\"name\": \"{n}\"}, ")
+  read_with(`"friends": [`, `"friends": [` + entries.join(""))
+}
+
+test "up to sixteen friends can come" {
+  expect read_with_more_friends(12).friends.size == 16
+  expect read_with_more_friends(13) fails Problem.too_many_friends(17)
+}
+
+test "a damaged file is read or refused, and never panics" (position: u16, new_byte: u8?) {
+  var source = copy whole_file.bytes
+  at = Int(position) % source.size
+  if new_byte is some(byte) { source[at] = byte } else { _ = source.remove(at) }
+  _ = read(source) catch _ { return }
+}
