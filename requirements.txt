@@ -1,0 +1,2 @@
+# The old script only needs Python's standard library.
+# files: legacy/old_script.py
