@@ -1,0 +1,64 @@
+// Tonight's lineup beside the old draft, or the reason that there's no lineup.
+import ./balance { Cost, Ratings }
+import ./lineup { Fault, Place, find_fault, is_legal }
+import ./night { Night }
+import ./search
+
+pub type Outcome {
+  pub readonly night: Night,
+  pub readonly ratings: Ratings,
+  pub readonly places: List<Place>,
+  pub readonly cost: Cost,
+  pub readonly old_places: List<Place>,
+  pub readonly old_cost: Cost,
+  pub readonly old_fault: Fault?,
+}
+  claim is_legal(@night, @places)
+  claim (@old_fault is none) == is_legal(@night, @old_places)
+
+pub type NoLineup =
+  | too_few_friends(needed: Int, present: Int)
+  | too_few_willing(role: Text, needed: Int, willing: Int)
+  | wishes_conflict
+
+pub NoLineup is Shown {
+  fn text(self) -> LogLine {
+    match self {
+      :too_few_friends(needed, present) =>
+        "the roles need {needed} friends, but there are {present}"
+      :too_few_willing(role, needed, willing) =>
+        "{needed} friends have to play {role}, but {willing} will"
+      :wishes_conflict =>
+        "the roles can't be covered with these refusals and requests to stay together"
+    }
+  }
+}
+
+pub fn decide(night: Night, ratings: Ratings, old_places: [Place]) -> Outcome {
+  require old_places.size == night.friends.size
+
+  places = search.best_lineup(night, ratings) else fail why_no_lineup(night)
+  Outcome {
+    night,
+    ratings,
+    places,
+    cost: balance.cost(night, ratings, places),
+    old_places,
+    old_cost: balance.cost(night, ratings, old_places),
+    old_fault: find_fault(night, old_places),
+  }
+}
+
+// Names a simple cause if there is one, so that the friends know what to change.
+fn why_no_lineup(night: Night) -> NoLineup {
+  if night.spare_friends() < 0 {
+    return :too_few_friends(2 * night.side_size(), night.friends.size)
+  }
+
+  for id, role in night.roles {
+    willing = night.friends.count(friend => not friend.refused.has(id))
+    if willing < 2 * role.seats { return :too_few_willing(role.name, 2 * role.seats, willing) }
+  }
+
+  :wishes_conflict
+}
