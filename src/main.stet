@@ -4,6 +4,8 @@
 // gap.
 import cli
 import io
+import json
+import scan
 import system
 import ./legacy
 import ./night { Night }
@@ -29,7 +31,13 @@ fn read_text(file: cli.File) -> Text {
 
 fn read_night(file: cli.File) -> Night {
   source = read_text(file)
-  tonight.read(source) catch e { fail Failure.bad_input("{file}: {e}") }
+  tonight.read(source) catch e {
+    fail Failure.bad_input(match e {
+      json.Error(error) if error.offset is some(at) =>
+        "{file}:{scan.position(source, at).line}: {error}"
+      else => "{file}: {e}"
+    })
+  }
 }
 
 fn read_scores(file: cli.File) -> List<Score> {
@@ -52,6 +60,10 @@ fn pick_sides(night: Night, past: [Score]) -> Outcome {
 fn run(options: Options) {
   night = read_night(options.tonight)
   past = read_scores(options.scores)
+  for name in scores.never_scored(night, past) {
+    Log.line("fair-sides: no past scores for {name}, so those ratings are a guess")
+  }
+
   sides = report.text(pick_sides(night, past))
   io.with_stdout(add => add(sides)) catch e { fail Failure.broke("the output is incomplete: {e}") }
 }

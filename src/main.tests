@@ -119,6 +119,24 @@ test "bad input exits with 2, and names its file" with scenarios {
   })
 }
 
+test "a mistake in tonight's file is given its line" with scenarios {
+  with_tool(() => {
+    result = run_night("\{\n\"roles\": \{\"tank\": 1},\n\"friends\": [,]}")
+    expect result.exit_code == 2 and result.stderr.starts_with("fair-sides: night.json:3: ")
+  })
+}
+
+test "a friend or a role that the scores never mention gets a warning" with scenarios {
+  with_tool(() => {
+    result = run_night(`{"roles": {"Tank": 1}, "friends": [{"name": "Ann"}, {"name": "bo"}]}`)
+    expect result.exit_code == 0
+    expect result.stderr.lines() == [
+      "fair-sides: no past scores for bo, so those ratings are a guess",
+      "fair-sides: no past scores for Tank, so those ratings are a guess",
+    ]
+  })
+}
+
 test "a reader that goes away ends the tool with 141" with scenarios {
   with_tool(() => {
     process = start_command("tonight.json scores.csv")

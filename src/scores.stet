@@ -1,5 +1,6 @@
 // Reads past scores, which are a CSV file with a row for each friend in each game.
 import csv
+import ./night { Night }
 
 // A game's own units, where more is better.
 pub type Points = F64 where it.is_finite(), "has to be a finite number"
@@ -9,6 +10,13 @@ Score is csv.Csv
 
 pub fn read(text: Str) -> List<Score> {
   csv.decode<Score>(text, ',', csv.RecordOptions { trim_cells: true })
+}
+
+// Tonight's friends and roles that no score mentions, because they're new or spelled another way.
+pub fn never_scored(night: Night, past: [Score]) -> List<Text> {
+  friends = night.friends.filter(friend => not past.any(row => row.name == friend.name))
+  roles = night.roles.filter(role => not past.any(row => row.role == role.name))
+  friends.map(friend => friend.name) + roles.map(role => role.name)
 }
 
 test "columns are found by name, and others are skipped" {
