@@ -59,6 +59,22 @@ pub fn closest_pair(left: Leads, right: Leads) -> (Lead, Lead)? {
   // With the right's leads negated, the closest two are neighbors in one rising sweep.
   var best: (Lead, Lead)? = none, last_left: Lead? = none, last_right: Lead? = none
   for lead in -max_lead..max_lead + 1 {
+    invariant if last_left is some(a) { left.has(a) and a < lead }
+    invariant if last_right is some(b) { right.has(b) and -b < lead }
+    invariant every a: Lead {
+      if a < lead and left.has(a) { last_left is some(x) and a <= x }
+    }
+
+    invariant every b: Lead {
+      if -b < lead and right.has(b) { last_right is some(y) and y <= b }
+    }
+
+    invariant every a: Lead, b: Lead {
+      if a < lead and -b < lead and left.has(a) and right.has(b) {
+        best is some((x, y)) and (x + y).abs() <= (a + b).abs()
+      }
+    }
+
     is_left = left.has(lead)
     is_right = right.has(-lead)
     if not (is_left or is_right) { continue }
