@@ -1,6 +1,9 @@
 // All that matters about a partial lineup, apart from its lead. Two partial lineups of the same
 // friends with the same Shape can be finished in the same ways, and repeat as many teammates.
-import ./lineup { Place }
+part proofs/shape
+
+import ./balance { both_nights, old_teammates, are_teammates_again, repeats }
+import ./lineup { Place, is_legal }
 import ./night { FriendId, Night, RoleId, Side, max_friends, max_side_size }
 
 // A slot is a Place as a number: red's roles, then blue's, and then the bench.
@@ -54,9 +57,18 @@ pub type Room { sizes: [u8; slot_count] }
 
 // Returns none if too few friends have come to fill both sides.
 pub fn Room.of(night: Night) -> Room? {
+  claim (result is none) == (night.spare_friends() < 0)
+  claim if result is some(room) { room.is_sized_for(night) }
+
   var sizes = [u8(0); slot_count]
   sizes[bench] = try u8.of(night.spare_friends())
   for id, role in night.roles {
+    invariant sizes[bench] == night.spare_friends()
+    invariant every each in 0..max_side_size {
+      sizes[each] == (if each < id { seats_of(night, each) } else { 0 })
+        and sizes[max_side_size + each] == sizes[each]
+    }
+
     sizes[slot_of(:plays(:red, id))] = u8(role.seats)
     sizes[slot_of(:plays(:blue, id))] = u8(role.seats)
   }
