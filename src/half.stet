@@ -1,10 +1,14 @@
 // Lists the partial lineups of half of the group. Eight friends can be seated in 500 million ways,
 // so the list keeps each Shape once, with all the leads that it can have.
-import ./balance { Ratings }
+part proofs/half
+
+import ./balance { Ratings, max_rating, share }
 import ./leads { Lead, Leads }
-import ./lineup { Place }
+import ./lineup { Place, is_legal }
 import ./night { FriendId, Night, max_side_size }
-import ./shape { Room, Shape, Turn }
+import ./shape {
+  Room, Shape, Turn, empty_describes, has_unplaced, next_friend_fits, prefix_is_held,
+}
 
 pub type Partials = Map<Shape, Leads>
 
@@ -18,13 +22,38 @@ pub type Half { room: Room, steps: List<Step>, pub readonly partials: Partials }
 
 pub fn Half.list(night: Night, ratings: Ratings, room: Room, members: [FriendId]) -> Half {
   require members.size <= max_side_size
+  claim every places: List<Place> {
+    if is_legal(night, places) and room.holds(places, members) {
+      lists_part(result.partials, night, ratings, places, members)
+    }
+  }
 
   var steps = List<Step>(), partials = Partials()
   partials[Shape.empty()] = Leads.level()
+  prove every places: List<Place> { Shape.empty().describes(night, places, []) } by {
+    empty_describes(night, places)
+  }
+
   for at, id in members {
+    invariant every places: List<Place> {
+      if is_legal(night, places) and room.holds(places, members) {
+        lists_part(partials, night, ratings, places, members[..at])
+      }
+    }
+
     turn = turn_of(night, id, members[..at + 1])
     choices = choices_of(night, ratings, id)
     next = with_friend(partials, room, turn, choices)
+    prove members[..at + 1] == members[..at] + [id]
+    prove every places: List<Place> {
+      if is_legal(night, places) and room.holds(places, members) {
+        lists_part(next, night, ratings, places, members[..at + 1])
+      }
+    } by {
+      prefix_is_held(room, places, members, at + 1)
+      one_more_friend(partials, next, room, turn, choices, night, ratings, places, members[..at])
+    }
+
     steps.push(Step { turn, choices, before: partials })
     partials = next
   }
@@ -33,6 +62,10 @@ pub fn Half.list(night: Night, ratings: Ratings, room: Room, members: [FriendId]
 }
 
 fn turn_of(night: Night, id: FriendId, placed: [FriendId]) -> Turn {
+  claim result.id == id and id < night.friends.size
+  claim result.party == night.friends[id].party and result.last_side == night.friends[id].last_side
+  claim result.is_party_finished == not has_unplaced(night, placed, result.party)
+
   party = night.friends[id].party
   var is_party_finished = true
   for other, friend in night.friends {
@@ -43,6 +76,10 @@ fn turn_of(night: Night, id: FriendId, placed: [FriendId]) -> Turn {
 }
 
 fn choices_of(night: Night, ratings: Ratings, id: FriendId) -> List<Choice> {
+  claim every places: List<Place> {
+    if is_legal(night, places) and id < places.size { offers(result, ratings, places, id) }
+  }
+
   var choices: List<Choice> = [Choice { place: :sits_out, change: 0 }]
   for role in 0..night.roles.size {
     if night.friends[id].refused.has(role) { continue }
@@ -54,6 +91,14 @@ fn choices_of(night: Night, ratings: Ratings, id: FriendId) -> List<Choice> {
 }
 
 fn with_friend(partials: Partials, room: Room, turn: Turn, choices: [Choice]) -> Partials {
+  claim every shape, leads in partials {
+    every choice in choices {
+      if shape.with_friend(room, turn, choice.place) is some(grown) {
+        has_shifted(result, grown, leads, choice.change)
+      }
+    }
+  }
+
   var next = Partials()
   for shape, leads in partials {
     for choice in choices {
