@@ -1,37 +1,79 @@
 // Finds the best lineup by meeting in the middle: it lists the partial lineups of each half of the
 // group, and joins the two that fit together and best cancel each other's lead.
-import ./balance { Cost, Ratings }
-import ./half { Half, Partials }
-import ./leads { Lead, closest_pair }
+part proofs/search
+
+import ./balance { Cost, Ratings, gap, repeats }
+import ./half { Half, Partials, lead_among, lists_part }
+import ./leads { Lead, Leads, closest_pair }
 import ./lineup { Place, find_fault, is_legal }
-import ./night { FriendId, Night }
+import ./night { FriendId, Night, max_side_size }
 import ./shape { Edge, Room, Shape, joined_repeats }
+import ./shape {
+  are_halves, halves_are_held, halves_count_repeats, halves_meet, legal_lineup_fills_room,
+}
 
 // Returns none if no lineup keeps the rules.
 pub fn best_lineup(night: Night, ratings: Ratings) -> List<Place>? {
   claim if result is some(places) { is_legal(night, places) }
 
-  room = try Room.of(night)
-  order = placing_order(night)
-  left = Half.list(night, ratings, room, order[..order.size / 2])
-  right = Half.list(night, ratings, room, order[order.size / 2..])
-  join = try best_join(room, left.partials, right.partials)
+  // No legal lineup has a narrower gap, or the same gap with fewer repeats.
+  claim every rival: List<Place> {
+    if is_legal(night, rival) {
+      result is some(places)
+        and gap(ratings, places) <= gap(ratings, rival)
+        and if gap(ratings, places) == gap(ratings, rival) {
+          repeats(night, places) <= repeats(night, rival)
+        }
+    }
+  }
 
+  prove every rival: List<Place> {
+    if is_legal(night, rival) { Room.of(night) is some(sized) and sized.is_filled_by(rival) }
+  } by {
+    legal_lineup_fills_room(night, rival)
+  }
+
+  room = try Room.of(night)
+  (left_ids, right_ids) = split_group(night)
+  left = Half.list(night, ratings, room, left_ids)
+  right = Half.list(night, ratings, room, right_ids)
+  best = best_join(room, left.partials, right.partials)
+  prove every rival: List<Place> {
+    if is_legal(night, rival) { beats(best, gap(ratings, rival), repeats(night, rival)) }
+  } by {
+    halves_are_held(room, rival, left_ids, right_ids)
+    join_beats_lineup(
+      best, room, left.partials, right.partials, night, ratings, rival, left_ids, right_ids,
+    )
+  }
+
+  join = try best
   var places = List.filled(night.friends.size, Place.sits_out)
   left.fill_in(edit places, join.left.shape, join.left.lead)
   right.fill_in(edit places, join.right.shape, join.right.lead)
+
+  // Tracing a join back to its places isn't proved, so the claims rest on these two checks.
   if find_fault(night, places) is not none { panic("halves that fit make a legal lineup") }
+  if balance.cost(night, ratings, places) != join.cost { panic("a lineup costs what its join did") }
   places
 }
 
-// Any order gives a best lineup. There are far fewer shapes if each party is placed in one go, and
-// if last night's teammates are in the same half.
-fn placing_order(night: Night) -> List<FriendId> {
+// Any split and any order give a best lineup. There are far fewer shapes if each party is placed in
+// one go, and if last night's teammates are in the same half.
+fn split_group(night: Night) -> (List<FriendId>, List<FriendId>) {
+  claim are_halves(night.friends.size, result.0, result.1)
+  claim result.0.size <= max_side_size and result.1.size <= max_side_size
+
   ids: List<FriendId> = List.filled_by(night.friends.size, id => id)
-  ids.sorted_by(id => {
+  prove ids == range_list(0, night.friends.size)
+  order = ids.sorted_by(id => {
     party = night.friends[id].party
     (last_night_rank(night, party), party)
   })
+
+  middle = order.size / 2
+  prove order[..middle] + order[middle..] == order
+  (order[..middle], order[middle..])
 }
 
 // Parties from last night's red side come first, and those from its blue side last.
@@ -44,25 +86,69 @@ data Partial { shape: Shape, lead: Lead }
 data Join { left: Partial, right: Partial, cost: Cost }
 
 fn best_join(room: Room, left: Partials, right: Partials) -> Join? {
+  claim every first, first_leads in left {
+    every second, second_leads in right {
+      if first.edge.counterpart(room) == second.edge {
+        beats_pair(result, first, first_leads, second, second_leads)
+      }
+    }
+  }
+
   by_edge = shapes_by_edge(right)
   var best: Join? = none
   for shape, leads in left {
-    for other in by_edge.get(shape.edge.counterpart(room)) else continue {
-      (lead, other_lead) = closest_pair(leads, right[other]) else continue
-      cost = Cost { gap: (lead + other_lead).abs(), repeats: joined_repeats(shape, other) }
-      if best is some(join) and join.cost <= cost { continue }
-      best = Join {
-        left: Partial { shape, lead },
-        right: Partial { shape: other, lead: other_lead },
-        cost,
+    invariant every first, first_leads in left {
+      every second, second_leads in right {
+        if not _rest.has(first) and first.edge.counterpart(room) == second.edge {
+          beats_pair(best, first, first_leads, second, second_leads)
+        }
       }
     }
+
+    others = by_edge.get(shape.edge.counterpart(room)) else continue
+    best = better(best, best_join_for(shape, leads, others, right))
   }
 
   best
 }
 
+fn best_join_for(shape: Shape, leads: Leads, others: [Shape], right: Partials) -> Join? {
+  claim every other, other_leads in right {
+    if others.has(other) { beats_pair(result, shape, leads, other, other_leads) }
+  }
+
+  var best: Join? = none
+  for at, other in others {
+    invariant every each, each_leads in right {
+      if others[..at].has(each) { beats_pair(best, shape, leads, each, each_leads) }
+    }
+
+    best = better(best, closest_join(shape, leads, other, right[other]))
+  }
+
+  best
+}
+
+fn closest_join(left: Shape, left_leads: Leads, right: Shape, right_leads: Leads) -> Join? {
+  claim beats_pair(result, left, left_leads, right, right_leads)
+
+  (left_lead, right_lead) = try closest_pair(left_leads, right_leads)
+  Join {
+    left: Partial { shape: left, lead: left_lead },
+    right: Partial { shape: right, lead: right_lead },
+    cost: Cost { gap: (left_lead + right_lead).abs(), repeats: joined_repeats(left, right) },
+  }
+}
+
+// The first wins a tie.
+fn better(first: Join?, second: Join?) -> Join? {
+  (some(a), some(b)) = (first, second) else return (first else second)
+  if a.cost <= b.cost { a } else { b }
+}
+
 fn shapes_by_edge(partials: Partials) -> Map<Edge, List<Shape>> {
+  claim every shape, _ in partials { result.get(shape.edge) is some(shapes) and shapes.has(shape) }
+
   var by_edge = Map<Edge, List<Shape>>()
   for shape, _ in partials { by_edge.get_or_insert(shape.edge, []).push(shape) }
   by_edge
