@@ -1,5 +1,5 @@
 // Tonight's lineup beside the old draft, or the reason that there's no lineup.
-import ./balance { Cost, Ratings }
+import ./balance { Cost, Ratings, gap, repeats }
 import ./lineup { Fault, Place, find_fault, is_legal }
 import ./night { Night }
 import ./search
@@ -15,6 +15,10 @@ pub type Outcome {
 }
   claim is_legal(@night, @places)
   claim (@old_fault is none) == is_legal(@night, @old_places)
+  claim @cost.gap == gap(@ratings, @places) and @old_cost.gap == gap(@ratings, @old_places)
+  claim @cost.repeats == repeats(@night, @places)
+  // Whatever the old script drafted, it's never both legal and more even.
+  claim if is_legal(@night, @old_places) { @cost.gap <= @old_cost.gap }
 
 pub type NoLineup =
   | too_few_friends(needed: Int, present: Int)
@@ -36,6 +40,18 @@ pub NoLineup is Shown {
 
 pub fn decide(night: Night, ratings: Ratings, old_places: [Place]) -> Outcome {
   require old_places.size == night.friends.size
+  claim if succeeds {
+    result.night == night and result.ratings == ratings and result.old_places == old_places
+  }
+
+  // The friends are only sent home if nothing works, and otherwise nothing works better.
+  claim every rival: List<Place> {
+    if is_legal(night, rival) {
+      succeeds
+        and result.cost.gap <= gap(ratings, rival)
+        and (result.cost.gap < gap(ratings, rival) or result.cost.repeats <= repeats(night, rival))
+    }
+  }
 
   places = search.best_lineup(night, ratings) else fail why_no_lineup(night)
   Outcome {
