@@ -45,8 +45,6 @@ pub fn strength(ratings: Ratings, places: [Place], side: Side) -> Int {
 
   var sum = 0
   for id, place in places {
-    invariant sum == range_list(0, id).sum(each => share(ratings, places, each, side))
-
     if place is :plays(own_side, role) and own_side == side { sum += ratings[id][role] }
   }
 
@@ -81,8 +79,6 @@ fn count_repeats(night: Night, places: [Place]) -> Int {
 
   var pairs = 0
   for id, friend in night.friends {
-    invariant pairs == range_list(0, id).sum(each => old_teammates(night, places, each))
-
     spec before = pairs
     for other in 0..id {
       invariant pairs

@@ -65,7 +65,6 @@ proof fn one_more_friend(
 
   lead = lead_among(ratings, places, placed)
   change = change_at(ratings, places, turn.id)
-  prove lead_among(ratings, places, placed + [turn.id]) == lead + change
   prove every shape, leads in earlier {
     if shape.describes(night, places, placed) and leads.has(lead) {
       lists_part(later, night, ratings, places, placed + [turn.id])
@@ -74,8 +73,5 @@ proof fn one_more_friend(
     next_friend_fits(shape, room, turn, night, places, placed)
     prove shape.with_friend(room, turn, places[turn.id]) is some(grown)
       and has_shifted(later, grown, leads, change)
-    prove shape.with_friend(room, turn, places[turn.id]) is some(grown)
-      and later.get(grown) is some(more)
-      and more.has(lead + change)
   }
 }

@@ -69,6 +69,5 @@ proof fn join_beats_lineup(
   } by {
     halves_meet(first, second, room, night, places, left_ids, right_ids)
     halves_count_repeats(first, second, night, places, left_ids, right_ids)
-    prove beats_pair(join, first, first_leads, second, second_leads)
   }
 }

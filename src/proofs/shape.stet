@@ -128,43 +128,16 @@ pub spec fn are_halves(size: Int, left: [Int], right: [Int]) -> Bool {
   is_permutation(left + right, range_list(0, size))
 }
 
-proof fn slots_add_up(places: [Place], left: [Int], right: [Int], slot: Int) {
-  require are_halves(places.size, left, right)
-  claim in_slot(places, left, slot) + in_slot(places, right, slot)
-    == in_slot(places, range_list(0, places.size), slot)
-}
-
 pub proof fn halves_are_held(room: Room, places: [Place], left: [Int], right: [Int]) {
   require are_halves(places.size, left, right), room.is_filled_by(places)
   claim room.holds(places, left) and room.holds(places, right)
-
-  prove every slot in 0..slot_count {
-    in_slot(places, left, slot) + in_slot(places, right, slot) == room.sizes[slot]
-  } by {
-    slots_add_up(places, left, right, slot)
-  }
-}
-
-proof fn in_one_half(size: Int, left: [Int], right: [Int], id: Int) {
-  require are_halves(size, left, right), 0 <= id < size
-  claim left.has(id) != right.has(id)
-
-  permutation_count_of(left + right, range_list(0, size), id)
-  listed_once(size, id)
-}
-
-proof fn listed_once(size: Int, id: Int) {
-  require size >= 0
-  claim range_list(0, size).count_of(id) == if 0 <= id < size { 1 } else { 0 }
 }
 
 proof fn halves_owe_the_same(night: Night, places: [Place], left: [Int], right: [Int], party: Int) {
   require are_halves(night.friends.size, left, right)
   claim owed_pledge(night, places, left, party) == owed_pledge(night, places, right, party)
 
-  prove every id in 0..night.friends.size { left.has(id) != right.has(id) } by {
-    in_one_half(night.friends.size, left, right, id)
-  }
+  prove every id in 0..night.friends.size { left.has(id) != right.has(id) }
 }
 
 // The two halves of a legal lineup are always matched up.
@@ -182,11 +155,7 @@ pub proof fn halves_meet(
   require a.describes(night, places, left), b.describes(night, places, right)
   claim a.edge.counterpart(room) == b.edge
 
-  prove every slot in 0..slot_count {
-    a.edge.taken[slot] + b.edge.taken[slot] == room.sizes[slot]
-  } by {
-    slots_add_up(places, left, right, slot)
-  }
+  prove every slot in 0..slot_count { a.edge.taken[slot] + b.edge.taken[slot] == room.sizes[slot] }
 
   prove every party in 0..max_friends { a.edge.pledges[party] == b.edge.pledges[party] } by {
     halves_owe_the_same(night, places, left, right, party)
@@ -223,12 +192,6 @@ proof fn repeats_by_cohort(night: Night, places: [Place], size: Int) {
   }
 }
 
-proof fn cohorts_add_up(night: Night, places: [Place], left: [Int], right: [Int], cohort: Int) {
-  require are_halves(places.size, left, right)
-  claim in_cohort(night, places, left, cohort) + in_cohort(night, places, right, cohort)
-    == in_cohort(night, places, range_list(0, places.size), cohort)
-}
-
 pub proof fn halves_count_repeats(
   a: Shape,
   b: Shape,
@@ -245,8 +208,6 @@ pub proof fn halves_count_repeats(
   prove every cohort in 0..cohort_count {
     a.cohorts[cohort] + b.cohorts[cohort]
       == in_cohort(night, places, range_list(0, places.size), cohort)
-  } by {
-    cohorts_add_up(night, places, left, right, cohort)
   }
 }
 
@@ -282,8 +243,6 @@ proof fn the_rest_sit_out(night: Night, places: [Place]) {
   claim places.count(place => place == :sits_out) == night.spare_friends()
 
   first_roles_are_full(night, places, night.roles.size)
-  prove places.count(place => place == :sits_out) + in_first_roles(places, night.roles.size)
-    == places.size
 }
 
 pub proof fn legal_lineup_fills_room(night: Night, places: [Place]) {
