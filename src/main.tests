@@ -1,5 +1,6 @@
 // These tests run the real main, with the real old script, on a simulated machine.
 import server/scenarios { CommandResult, run_command, start_command, write_file }
+import ./legacy { OldScript }
 
 const example_night: [u8] = embed "../example/tonight.json"
 const example_scores: [u8] = embed "../example/scores.csv"
@@ -134,6 +135,16 @@ test "a friend or a role that the scores never mention gets a warning" with scen
       "fair-sides: no past scores for bo, so those ratings are a guess",
       "fair-sides: no past scores for Tank, so those ratings are a guess",
     ]
+  })
+}
+
+test "a broken answer from the old script exits with 3" with scenarios {
+  OldScript.rate.answer_next(each(:ok([]), :canceled))
+  with_tool(() => {
+    expect run_command("tonight.json scores.csv") == CommandResult {
+      exit_code: 3,
+      stderr: "fair-sides: the old script gave no usable ratings\n",
+    }
   })
 }
 
