@@ -20,3 +20,19 @@
 5. The rating gap is never wider than in a legal old draft.
 6. We don't get last night's teams again when other teams would be just as even.
 7. We're only told that there's no lineup when there really is none.
+
+## Other rules
+- Names of friends and roles are compared exactly, including their case. Spaces around a cell in the
+  scores are dropped.
+- A misspelled field, refused role or name in `together` is an error, since ignoring it would break
+  a wish. So is a friend who is listed twice, or who came tonight and is on both of last night's sides.
+- Last night's sides and the scores may name friends who haven't come. Their scores still count
+  toward the percentiles.
+- A friend or a role that the scores never mention gets a warning on standard error.
+- Requests to stay together that share a friend are merged: Ann with Bo and Bo with Cy puts all three
+  together.
+- Swapping colors doesn't make last night's teams new, and sitting out together isn't being teammates.
+- If lineups tie on both the gap and the repeats, the same files always give the same one.
+- With too few friends for the roles, there's no lineup. The sides don't shrink to fit.
+- The old draft lets red pick first, and takes the highest rating left in a role that the side
+  needs. It respects refusals, but not requests to stay together, and may leave a role uncovered.
