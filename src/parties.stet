@@ -8,6 +8,11 @@ pub fn merge(friend_count: Size, pairs: [(FriendId, FriendId)]) -> List<FriendId
   claim result.size == friend_count
   claim every (a, b) in pairs { result[a] == result[b] }
 
+  // No party is larger than it has to be: whatever grants every request keeps each party whole.
+  claim every groups: List<Int> {
+    if groups.size == friend_count and grants(groups, pairs) { keeps_whole(groups, result) }
+  }
+
   var parties: List<FriendId> = List.filled_by(friend_count, id => id)
   for (a, b) in pairs {
     (kept, merged) = (parties[a], parties[b])
@@ -17,7 +22,26 @@ pub fn merge(friend_count: Size, pairs: [(FriendId, FriendId)]) -> List<FriendId
   parties
 }
 
+// `groups` numbers each friend's group, such as the side that they're on.
+pub spec fn grants(groups: [Int], pairs: [(FriendId, FriendId)]) -> Bool {
+  every (a, b) in pairs { groups.get(a) == groups.get(b) }
+}
+
+pub spec fn keeps_whole(groups: [Int], parties: [FriendId]) -> Bool {
+  every a, first in parties {
+    every b, second in parties {
+      if first == second { groups.get(a) == groups.get(b) }
+    }
+  }
+}
+
 test "requests that share a friend make one party, and nobody else joins it" {
   expect merge(6, [(0, 1), (4, 3), (1, 3)]) == [0, 0, 2, 0, 0, 5]
   expect merge(3, [(1, 1)]) == [0, 1, 2]
+}
+
+test "a chain of requests can take in everyone, or two halves of the group" {
+  chain: List<(FriendId, FriendId)> = List.filled_by(15, id => (id + 1, id))
+  expect Set.of(merge(16, chain)).size == 1
+  expect merge(16, chain[..7] + chain[8..]) == List.filled(8, 7) + List.filled(8, 15)
 }
