@@ -1,7 +1,10 @@
 // Reads tonight's file, and turns the names in it into a Night.
+part proofs/tonight
+
 import json { Json }
+import ./lineup { Place, is_legal, every_role_is_covered, nobody_is_miscast, parties_stay_together }
 import ./night { Friend, FriendId, Night, Role, RoleId, Seats, Side, max_friends, max_side_size }
-import ./parties
+import ./parties { grants, keeps_whole }
 
 // The scores' cells are trimmed, so a name with a space at one end would never match them.
 type Name = Text
@@ -42,17 +45,114 @@ pub Problem is Shown {
   }
 }
 
+// The file makes sense: it's within the limits, and each name in it means one friend or one role.
+spec fn File.is_valid(self) -> Bool {
+  not @roles.is_empty()
+    and @roles.entry_list().sum(role => role.value) <= max_side_size
+    and @friends.size <= max_friends
+    and (every id, entry in @friends { @friends.find_where(each => each.name == entry.name) == id })
+    and (every entry in @friends { entry.refuses.all(name => @has_role(name)) })
+    and (every names in @together { names.all(name => @has_friend(name)) })
+    and (every entry in @friends {
+      not (@last_night.red.has(entry.name) and @last_night.blue.has(entry.name))
+    })
+}
+
+spec fn File.has_role(self, name: Str) -> Bool {
+  any role in @roles.entry_list() { role.key == name }
+}
+
+spec fn File.has_friend(self, name: Str) -> Bool {
+  any entry in @friends { entry.name == name }
+}
+
+// The night has the file's roles and friends, in its order, and their sides from last night.
+spec fn File.lists(self, night: Night) -> Bool {
+  night.roles.size == @roles.size
+    and night.friends.size == @friends.size
+    and (every id, role in @roles.entry_list() {
+      night.roles[id].name == role.key and night.roles[id].seats == role.value
+    })
+    and (every id, entry in @friends {
+      night.friends[id].name == entry.name
+        and (night.friends[id].last_side == :red) == @last_night.red.has(entry.name)
+        and (night.friends[id].last_side == :blue) == @last_night.blue.has(entry.name)
+    })
+}
+
+// The rules of a lineup in the file's own words, which are names.
+spec fn File.allows(self, places: [Place]) -> Bool {
+  places.size == @friends.size
+    and @covers_roles(places)
+    and @respects_refusals(places)
+    and @keeps_together(places)
+}
+
+spec fn File.covers_roles(self, places: [Place]) -> Bool {
+  every id, role in @roles.entry_list() {
+    places.count(place => place is :plays(:red, played) and played == id) == role.value
+      and places.count(place => place is :plays(:blue, played) and played == id) == role.value
+  }
+}
+
+spec fn File.respects_refusals(self, places: [Place]) -> Bool {
+  require places.size == @friends.size
+
+  every id, entry in @friends {
+    if places[id] is :plays(_, role) {
+      role < @roles.size and not entry.refuses.has(@roles.entry_list()[role].key)
+    }
+  }
+}
+
+spec fn File.keeps_together(self, places: [Place]) -> Bool {
+  require places.size == @friends.size
+
+  every names in @together {
+    every a, first in @friends {
+      every b, second in @friends {
+        if names.has(first.name) and names.has(second.name) { places[a].side() == places[b].side() }
+      }
+    }
+  }
+}
+
+// A file that makes sense is accepted, and no wish is lost or made up: a lineup is legal for the
+// night exactly if the file allows it.
 pub fn read(source: [u8]) -> Night {
-  file = json.decode_strict<File>(source)
+  claim if json.decode_strict<File>(source) returns file {
+    succeeds == file.is_valid()
+      and if succeeds {
+        file.lists(result)
+          and every places: List<Place> { is_legal(result, places) == file.allows(places) }
+      }
+  }
+
+  night_of(json.decode_strict<File>(source))
+}
+
+fn night_of(file: File) -> Night {
+  claim succeeds == file.is_valid()
+  claim if succeeds { file.lists(result) }
+  claim if succeeds {
+    every places: List<Place> { is_legal(result, places) == file.allows(places) }
+  }
+
   roles = file.roles.map((name, seats) => Role { name, seats })
   side_size = roles.sum(role => role.seats)
   if roles.is_empty() { fail Problem.no_roles }
   if side_size > max_side_size { fail Problem.side_too_large(side_size) }
   if file.friends.size > max_friends { fail Problem.too_many_friends(file.friends.size) }
 
-  party_of = parties.merge(file.friends.size, file.pairs())
+  pairs = file.pairs()
+  party_of = parties.merge(file.friends.size, pairs)
   var friends = List<Friend>()
   for id, entry in file.friends {
+    invariant friends.size == id
+    invariant every at, friend in friends {
+      file.describes(at, friend, roles) and friend.party == party_of[at]
+    }
+
     if file.find_friend(entry.name) != id { fail Problem.listed_twice(entry.name) }
     friends.push(Friend {
       name: entry.name,
@@ -62,7 +162,13 @@ pub fn read(source: [u8]) -> Night {
     })
   }
 
-  Night { roles, friends }
+  night = Night { roles, friends }
+  prove file.lists(night)
+  prove every places: List<Place> { is_legal(night, places) == file.allows(places) } by {
+    same_rules(file, night, pairs, party_of, places)
+  }
+
+  night
 }
 
 fn File.find_friend(self, name: Str) -> FriendId {
@@ -71,6 +177,10 @@ fn File.find_friend(self, name: Str) -> FriendId {
 
 // Pairs each member of a "together" list with that list's first.
 fn File.pairs(self) -> List<(FriendId, FriendId)> {
+  require @friends.size <= max_friends
+  claim succeeds == every names in @together { names.all(name => @has_friend(name)) }
+  claim if succeeds { @is_paired_by(result) }
+
   var pairs = List<(FriendId, FriendId)>()
   for names in @together {
     for name in names { pairs.push((@find_friend(names[0]), @find_friend(name))) }
@@ -80,6 +190,10 @@ fn File.pairs(self) -> List<(FriendId, FriendId)> {
 }
 
 fn Entry.refused_roles(self, roles: [Role]) -> List<RoleId> {
+  require roles.size <= max_side_size
+  claim succeeds == @refuses.all(name => roles.any(role => role.name == name))
+  claim if succeeds { @is_refusing(result, roles) }
+
   var refused = List<RoleId>()
   for name in @refuses {
     id = roles.find_where(role => role.name == name) else fail Problem.unknown_role(@name, name)

@@ -23,6 +23,21 @@ test "names become roles, parties and last night's sides" {
   }
 }
 
+test "long lists of wishes are kept to their ends" {
+  night = read(`
+    {
+      "roles": {"a": 1, "b": 1, "c": 1, "d": 1, "e": 1, "f": 1, "g": 1, "h": 1},
+      "friends": [
+        {"name": "Ann", "refuses": ["h", "g", "f", "e", "d", "c", "c", "b", "a"]},
+        {"name": "Bo"}, {"name": "Cy"}, {"name": "Di"}, {"name": "Ed"}, {"name": "Flo"}
+      ],
+      "together": [["Flo", "Ann", "Bo", "Bo", "Ed"], ["Cy"]]
+    }
+    `)
+  expect night.friends[0].refused == [7, 6, 5, 4, 3, 2, 2, 1, 0]
+  expect night.friends.map(friend => friend.party) == [5, 5, 2, 3, 5, 5]
+}
+
 test "a misspelled wish is refused, and not ignored" {
   expect read_with(`["damage"]`, `["dmg"]`) fails Problem.unknown_role("Ann", "dmg")
   expect read_with(`["Bo", "Di"]`, `["Bo", "di"]`) fails Problem.unknown_friend("di")
