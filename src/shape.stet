@@ -1,9 +1,9 @@
 // All that matters about a partial lineup, apart from its lead. Two partial lineups of the same
 // friends with the same Shape can be finished in the same ways, and repeat as many teammates.
-part proofs/shape
+part proofs/shape, proofs/joining
 
 import ./balance { both_nights, old_teammates, are_teammates_again, repeats }
-import ./lineup { Place, is_legal }
+import ./lineup { Place, every_role_is_covered, is_legal, nobody_is_miscast, parties_stay_together }
 import ./night { FriendId, Night, RoleId, Side, max_friends, max_side_size }
 
 // A slot is a Place as a number: red's roles, then blue's, and then the bench.

@@ -42,15 +42,19 @@ spec fn owed_pledge(night: Night, places: [Place], placed: [Int], party: Int) ->
   if is_open { party_pledge(night, places, party) } else { :free }
 }
 
-// This is the shape of a whole lineup's part, for the friends who are placed.
-pub spec fn Shape.describes(self, night: Night, places: [Place], placed: [Int]) -> Bool {
+// The shape has the right number of these friends in each slot and each cohort.
+pub spec fn Shape.counts(self, night: Night, places: [Place], placed: [Int]) -> Bool {
   (every slot in 0..slot_count { @edge.taken[slot] == in_slot(places, placed, slot) })
-    and (every party in 0..max_friends {
-      @edge.pledges[party] == owed_pledge(night, places, placed, party)
-    })
     and (every cohort in 0..cohort_count {
       @cohorts[cohort] == in_cohort(night, places, placed, cohort)
     })
+}
+
+// This is the shape of a whole lineup's part, for the friends who are placed.
+pub spec fn Shape.describes(self, night: Night, places: [Place], placed: [Int]) -> Bool {
+  @counts(night, places, placed) and every party in 0..max_friends {
+    @edge.pledges[party] == owed_pledge(night, places, placed, party)
+  }
 }
 
 pub spec fn Room.is_filled_by(self, places: [Place]) -> Bool {
@@ -201,7 +205,7 @@ pub proof fn halves_count_repeats(
   right: [Int],
 ) {
   require places.size == night.friends.size, are_halves(places.size, left, right)
-  require a.describes(night, places, left), b.describes(night, places, right)
+  require a.counts(night, places, left), b.counts(night, places, right)
   claim joined_repeats(a, b) == repeats(night, places)
 
   repeats_by_cohort(night, places, places.size)
