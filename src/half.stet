@@ -1,6 +1,6 @@
 // Lists the partial lineups of half of the group. Eight friends can be seated in 500 million ways,
 // so the list keeps each Shape once, with all the leads that it can have.
-part proofs/half
+part proofs/half, proofs/tracing
 
 import ./balance { Ratings, max_rating, share }
 import ./leads { Lead, Leads }
@@ -9,6 +9,7 @@ import ./night { FriendId, Night, max_side_size }
 import ./shape {
   Room, Shape, Turn, empty_describes, has_unplaced, next_friend_fits, prefix_is_held,
 }
+import ./shape { empty_vouches, is_willing, next_shape_vouches }
 
 pub type Partials = Map<Shape, Leads>
 
@@ -18,10 +19,23 @@ data Choice { place: Place, change: Lead }
 // One friend's turn, with the partial lineups of those who came before.
 data Step { turn: Turn, choices: List<Choice>, before: Partials }
 
-pub type Half { room: Room, steps: List<Step>, pub readonly partials: Partials }
+pub type Half {
+  room: Room,
+  steps: List<Step>,
+  pub readonly partials: Partials,
+  // What it was listed from, for the claims to name.
+  pub readonly night: ProofOnly<Night>,
+  pub readonly ratings: ProofOnly<Ratings>,
+  pub readonly members: ProofOnly<List<FriendId>>,
+}
+  claim @steps.size == @members.size and @members.size <= max_side_size and has_no_repeats(@members)
+  claim is_start(list_before(@steps, @partials, 0))
+  claim every at, step in @steps { step.is_for(@night, @ratings, @members[..at], @members[at]) }
 
 pub fn Half.list(night: Night, ratings: Ratings, room: Room, members: [FriendId]) -> Half {
   require members.size <= max_side_size
+  proved require has_no_repeats(members)
+  claim result.night == night and result.ratings == ratings and result.members == members
   claim every places: List<Place> {
     if is_legal(night, places) and room.holds(places, members) {
       lists_part(result.partials, night, ratings, places, members)
@@ -41,6 +55,11 @@ pub fn Half.list(night: Night, ratings: Ratings, room: Room, members: [FriendId]
       }
     }
 
+    invariant steps.size == at and is_start(list_before(steps, partials, 0))
+    invariant every each, step in steps {
+      step.is_for(night, ratings, members[..each], members[each])
+    }
+
     turn = turn_of(night, id, members[..at + 1])
     choices = choices_of(night, ratings, id)
     next = with_friend(partials, room, turn, choices)
@@ -58,7 +77,14 @@ pub fn Half.list(night: Night, ratings: Ratings, room: Room, members: [FriendId]
     partials = next
   }
 
-  Half { room, steps, partials }
+  Half {
+    room,
+    steps,
+    partials,
+    night: proof_only(night),
+    ratings: proof_only(ratings),
+    members: proof_only(members),
+  }
 }
 
 fn turn_of(night: Night, id: FriendId, placed: [FriendId]) -> Turn {
@@ -76,6 +102,10 @@ fn turn_of(night: Night, id: FriendId, placed: [FriendId]) -> Turn {
 }
 
 fn choices_of(night: Night, ratings: Ratings, id: FriendId) -> List<Choice> {
+  claim if id < night.friends.size {
+    every choice in result { choice.is_open_to(night, ratings, id) }
+  }
+
   claim every places: List<Place> {
     if is_legal(night, places) and id < places.size { offers(result, ratings, places, id) }
   }
@@ -112,17 +142,74 @@ fn with_friend(partials: Partials, room: Room, turn: Turn, choices: [Choice]) ->
 
 // Writes this half's part of a lineup, given one of its shapes and one of that shape's leads.
 pub fn Half.fill_in(self, edit places: [Place], shape: Shape, lead: Lead) {
+  proved require lists(@partials, shape, lead)
+  claim every id, place in places {
+    @members.any(member => member == id) or place == (old places)[id]
+  }
+
+  claim every lineup: List<Place> {
+    if agree_on(lineup, places, @members) {
+      is_part(shape, lead, @night, @ratings, lineup, @members)
+    }
+  }
+
   var goal = (shape, lead)
-  for step in reverse @steps {
+  for at, step in reverse @steps {
+    invariant lists(list_before(@steps, @partials, at), goal.0, goal.1)
+    invariant every id, place in places {
+      @members.any(member => member == id) or place == (old places)[id]
+    }
+
+    invariant every lineup: List<Place> {
+      if agree_on(lineup, places, @members[at..])
+          and is_part(goal.0, goal.1, @night, @ratings, lineup, @members[..at]) {
+        is_part(shape, lead, @night, @ratings, lineup, @members)
+      }
+    }
+
+    spec later_places = places
     (choice, earlier) =
       step.undo(@room, goal.0, goal.1) else panic("each partial lineup was made from a shorter one")
     places[step.turn.id] = choice.place
+    prove @members[..at + 1] == @members[..at] + [step.turn.id]
+    prove @members[at..] == [step.turn.id] + @members[at + 1..]
+    prove every lineup: List<Place> {
+      if agree_on(lineup, places, @members[at..])
+          and is_part(earlier, goal.1 - choice.change, @night, @ratings, lineup, @members[..at]) {
+        agree_on(lineup, later_places, @members[at + 1..])
+          and is_part(goal.0, goal.1, @night, @ratings, lineup, @members[..at + 1])
+      }
+    } by {
+      redo_step(
+        step,
+        choice,
+        earlier,
+        goal.0,
+        goal.1,
+        @room,
+        @night,
+        @ratings,
+        lineup,
+        @members[..at],
+      )
+    }
+
     goal = (earlier, goal.1 - choice.change)
+  }
+
+  prove every lineup: List<Place> { is_part(goal.0, goal.1, @night, @ratings, lineup, []) } by {
+    empty_vouches(@night, lineup)
   }
 }
 
 // Finds a choice, and a shape before it, that lead to this shape and lead.
 fn Step.undo(self, room: Room, shape: Shape, lead: Lead) -> (Choice, Shape)? {
+  claim if result is some((choice, earlier)) {
+    @choices.has(choice)
+      and earlier.with_friend(room, @turn, choice.place) == shape
+      and lists(@before, earlier, lead - choice.change)
+  }
+
   for earlier, leads in @before {
     for choice in @choices {
       if earlier.with_friend(room, @turn, choice.place) == shape

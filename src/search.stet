@@ -3,13 +3,14 @@
 part proofs/search
 
 import ./balance { Cost, Ratings, gap, repeats }
-import ./half { Half, Partials, lead_among, lists_part }
+import ./half { Half, Partials, agree_on, has_no_repeats, is_part, lead_among, lists, lists_part }
 import ./leads { Lead, Leads, closest_pair }
-import ./lineup { Place, find_fault, is_legal }
+import ./lineup { Place, is_legal }
 import ./night { FriendId, Night, max_side_size }
 import ./shape { Edge, Room, Shape, joined_repeats }
 import ./shape {
-  are_halves, halves_are_held, halves_count_repeats, halves_meet, legal_lineup_fills_room,
+  are_halves, halves_are_held, halves_count_repeats, halves_meet, joined_halves_are_legal,
+  legal_lineup_fills_room,
 }
 
 // Returns none if no lineup keeps the rules.
@@ -50,11 +51,16 @@ pub fn best_lineup(night: Night, ratings: Ratings) -> List<Place>? {
   join = try best
   var places = List.filled(night.friends.size, Place.sits_out)
   left.fill_in(edit places, join.left.shape, join.left.lead)
+  spec left_places = places
   right.fill_in(edit places, join.right.shape, join.right.lead)
-
-  // Tracing a join back to its places isn't proved, so the claims rest on these two checks.
-  if find_fault(night, places) is not none { panic("halves that fit make a legal lineup") }
-  if balance.cost(night, ratings, places) != join.cost { panic("a lineup costs what its join did") }
+  prove agree_on(places, left_places, left_ids)
+  prove is_part(join.left.shape, join.left.lead, night, ratings, places, left_ids)
+  prove is_part(join.right.shape, join.right.lead, night, ratings, places, right_ids)
+  proof joined_halves_are_legal(
+    join.left.shape, join.right.shape, room, night, places, left_ids, right_ids,
+  )
+  proof leads_add_up(ratings, places, left_ids, right_ids)
+  proof halves_count_repeats(join.left.shape, join.right.shape, night, places, left_ids, right_ids)
   places
 }
 
@@ -62,6 +68,8 @@ pub fn best_lineup(night: Night, ratings: Ratings) -> List<Place>? {
 // one go, and if last night's teammates are in the same half.
 fn split_group(night: Night) -> (List<FriendId>, List<FriendId>) {
   claim are_halves(night.friends.size, result.0, result.1)
+  claim has_no_repeats(result.0) and has_no_repeats(result.1)
+  claim every id in result.0 { id < night.friends.size and not result.1.has(id) }
   claim result.0.size <= max_side_size and result.1.size <= max_side_size
 
   ids: List<FriendId> = List.filled_by(night.friends.size, id => id)
@@ -86,9 +94,10 @@ data Partial { shape: Shape, lead: Lead }
 data Join { left: Partial, right: Partial, cost: Cost }
 
 fn best_join(room: Room, left: Partials, right: Partials) -> Join? {
+  claim if result is some(join) { join.is_from(room, left, right) }
   claim every first, first_leads in left {
     every second, second_leads in right {
-      if first.edge.counterpart(room) == second.edge {
+      if first.edge.fits(second.edge, room) {
         beats_pair(result, first, first_leads, second, second_leads)
       }
     }
@@ -97,9 +106,10 @@ fn best_join(room: Room, left: Partials, right: Partials) -> Join? {
   by_edge = shapes_by_edge(right)
   var best: Join? = none
   for shape, leads in left {
+    invariant if best is some(join) { join.is_from(room, left, right) }
     invariant every first, first_leads in left {
       every second, second_leads in right {
-        if not _rest.has(first) and first.edge.counterpart(room) == second.edge {
+        if not _rest.has(first) and first.edge.fits(second.edge, room) {
           beats_pair(best, first, first_leads, second, second_leads)
         }
       }
@@ -113,6 +123,14 @@ fn best_join(room: Room, left: Partials, right: Partials) -> Join? {
 }
 
 fn best_join_for(shape: Shape, leads: Leads, others: [Shape], right: Partials) -> Join? {
+  claim if result is some(join) {
+    join.is_priced()
+      and join.left.shape == shape
+      and leads.has(join.left.lead)
+      and others.has(join.right.shape)
+      and lists(right, join.right.shape, join.right.lead)
+  }
+
   claim every other, other_leads in right {
     if others.has(other) { beats_pair(result, shape, leads, other, other_leads) }
   }
@@ -147,6 +165,10 @@ fn better(first: Join?, second: Join?) -> Join? {
 }
 
 fn shapes_by_edge(partials: Partials) -> Map<Edge, List<Shape>> {
+  claim every edge, shapes in result {
+    every shape in shapes { shape.edge == edge and partials.has(shape) }
+  }
+
   claim every shape, _ in partials { result.get(shape.edge) is some(shapes) and shapes.has(shape) }
 
   var by_edge = Map<Edge, List<Shape>>()

@@ -105,6 +105,11 @@ pub fn Shape.with_friend(self, room: Room, turn: Turn, place: Place) -> Shape? {
 // The edge that the other half has to have: it takes the seats that are left, and puts the parties
 // that span both halves in the same places.
 pub fn Edge.counterpart(self, room: Room) -> Edge {
+  claim @fits(result, room)
+  claim every other: Edge {
+    if @fits(other, room) { other == result }
+  }
+
   var taken = room.sizes
   for slot in 0..slot_count { taken[slot] -= @taken[slot] }
   Edge { taken, pledges: @pledges }

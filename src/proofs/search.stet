@@ -1,5 +1,18 @@
-// Why the best join is at least as good as every legal lineup.
+// Why the best join is a real one, and is at least as good as every legal lineup.
 part of search
+
+spec fn Join.is_priced(self) -> Bool {
+  @cost.gap == (@left.lead + @right.lead).abs()
+    and @cost.repeats == joined_repeats(@left.shape, @right.shape)
+}
+
+// It joins an entry from each list, the two fit together, and its cost is theirs.
+spec fn Join.is_from(self, room: Room, left: Partials, right: Partials) -> Bool {
+  lists(left, @left.shape, @left.lead)
+    and lists(right, @right.shape, @right.lead)
+    and @left.shape.edge.fits(@right.shape.edge, room)
+    and @is_priced()
+}
 
 spec fn beats(join: Join?, gap: Int, repeats: Int) -> Bool {
   join is some(best)
@@ -48,7 +61,7 @@ proof fn join_beats_lineup(
   require lists_part(right, night, ratings, places, right_ids)
   require every first, first_leads in left {
     every second, second_leads in right {
-      if first.edge.counterpart(room) == second.edge {
+      if first.edge.fits(second.edge, room) {
         beats_pair(join, first, first_leads, second, second_leads)
       }
     }

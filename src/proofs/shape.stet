@@ -157,7 +157,7 @@ pub proof fn halves_meet(
   require places.size == night.friends.size, are_halves(places.size, left, right)
   require room.is_filled_by(places)
   require a.describes(night, places, left), b.describes(night, places, right)
-  claim a.edge.counterpart(room) == b.edge
+  claim a.edge.fits(b.edge, room)
 
   prove every slot in 0..slot_count { a.edge.taken[slot] + b.edge.taken[slot] == room.sizes[slot] }
 
