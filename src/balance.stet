@@ -1,5 +1,5 @@
 // How good a lineup is. The rating gap counts first, and then how much it repeats last night.
-import ./lineup { Place }
+import ./lineup { Place, has_known_roles }
 import ./night { Night, Side, max_friends }
 
 pub const max_rating = 100
@@ -8,12 +8,18 @@ pub type Rating = Int where 0 <= it <= max_rating
 // A row for each friend, with their rating in each role.
 pub type Ratings = List<List<Rating>>
 
+pub spec fn rates_everyone(night: Night, ratings: Ratings) -> Bool {
+  ratings.size == night.friends.size and every row in ratings { row.size == night.roles.size }
+}
+
 // Less is better, and the fields are compared in this order.
 pub data Cost { gap: Int, repeats: Int }
 pub Cost is Ordered
 
 pub fn cost(night: Night, ratings: Ratings, places: [Place]) -> Cost {
   require places.size == night.friends.size
+  proved require rates_everyone(night, ratings) and has_known_roles(night, places)
+  claim never panics
   claim result.gap == gap(ratings, places)
   claim result.repeats == repeats(night, places)
 

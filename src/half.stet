@@ -2,7 +2,7 @@
 // so the list keeps each Shape once, with all the leads that it can have.
 part proofs/half, proofs/tracing
 
-import ./balance { Ratings, max_rating, share }
+import ./balance { Ratings, max_rating, rates_everyone, share }
 import ./leads { Lead, Leads }
 import ./lineup { Place, is_legal }
 import ./night { FriendId, Night, max_side_size }
@@ -31,10 +31,14 @@ pub type Half {
   claim @steps.size == @members.size and @members.size <= max_side_size and has_no_repeats(@members)
   claim is_start(list_before(@steps, @partials, 0))
   claim every at, step in @steps { step.is_for(@night, @ratings, @members[..at], @members[at]) }
+  claim every at, step in @steps { step.leads_to(@room, list_before(@steps, @partials, at + 1)) }
 
 pub fn Half.list(night: Night, ratings: Ratings, room: Room, members: [FriendId]) -> Half {
   require members.size <= max_side_size
-  proved require has_no_repeats(members)
+  proved require has_no_repeats(members) and every id in members { id < night.friends.size }
+  proved require rates_everyone(night, ratings)
+  claim never panics
+  claim all_within(result.partials, room, max_side_size)
   claim result.night == night and result.ratings == ratings and result.members == members
   claim every places: List<Place> {
     if is_legal(night, places) and room.holds(places, members) {
@@ -58,6 +62,11 @@ pub fn Half.list(night: Night, ratings: Ratings, room: Room, members: [FriendId]
     invariant steps.size == at and is_start(list_before(steps, partials, 0))
     invariant every each, step in steps {
       step.is_for(night, ratings, members[..each], members[each])
+    }
+
+    invariant all_within(partials, room, at)
+    invariant every each, step in steps {
+      step.leads_to(room, list_before(steps, partials, each + 1))
     }
 
     turn = turn_of(night, id, members[..at + 1])
@@ -121,6 +130,13 @@ fn choices_of(night: Night, ratings: Ratings, id: FriendId) -> List<Choice> {
 }
 
 fn with_friend(partials: Partials, room: Room, turn: Turn, choices: [Choice]) -> Partials {
+  proved require all_within(partials, room, max_side_size)
+  claim never panics
+  claim all_have_sources(partials, room, turn, choices, result)
+  claim every count in 0..max_side_size {
+    if all_within(partials, room, count) { all_within(result, room, count + 1) }
+  }
+
   claim every shape, leads in partials {
     every choice in choices {
       if shape.with_friend(room, turn, choice.place) is some(grown) {
@@ -142,7 +158,8 @@ fn with_friend(partials: Partials, room: Room, turn: Turn, choices: [Choice]) ->
 
 // Writes this half's part of a lineup, given one of its shapes and one of that shape's leads.
 pub fn Half.fill_in(self, edit places: [Place], shape: Shape, lead: Lead) {
-  proved require lists(@partials, shape, lead)
+  proved require lists(@partials, shape, lead) and places.size == @night.friends.size
+  claim never panics
   claim every id, place in places {
     @members.any(member => member == id) or place == (old places)[id]
   }
@@ -204,6 +221,9 @@ pub fn Half.fill_in(self, edit places: [Place], shape: Shape, lead: Lead) {
 
 // Finds a choice, and a shape before it, that lead to this shape and lead.
 fn Step.undo(self, room: Room, shape: Shape, lead: Lead) -> (Choice, Shape)? {
+  proved require all_within(@before, room, max_side_size)
+  claim never panics
+  claim if has_source(@before, room, @turn, @choices, shape, lead) { result is not none }
   claim if result is some((choice, earlier)) {
     @choices.has(choice)
       and earlier.with_friend(room, @turn, choice.place) == shape

@@ -6,9 +6,12 @@ pub const max_lead = 800
 pub type Lead = Int where -max_lead <= it <= max_lead
 
 const word_count = 2 * max_lead / 64 + 1
+const last_word_mask: u64 = (1 << (2 * max_lead % 64 + 1)) - 1
 
 // Bit n stands for the lead `n - max_lead`.
 pub type Leads { words: [u64; word_count] = [0; word_count] }
+  // The spare bits stay clear, or a later shift could bring one back as a lead.
+  claim @words[word_count - 1] <= last_word_mask
 
 pub fn Leads.empty() -> Leads {
   claim every lead: Int { not result.has(lead) }
@@ -31,13 +34,14 @@ pub fn Leads.has(self, lead: Int) -> Bool {
   (@words[bit / 64] >> (bit % 64)) & 1 == 1
 }
 
-// Adds `lead + change` for each of the other set's leads.
+// Adds `lead + change` for each of the other set's leads, unless that's too large to be a Lead.
 pub fn Leads.add_shifted(edit self, other: Leads, change: Lead) {
   claim every lead: Lead {
-    if (old self).has(lead) or other.has(lead - change) { @has(lead) }
+    @has(lead) == ((old self).has(lead) or other.has(lead - change))
   }
 
   for at in 0..word_count { @words[at] |= other.bits_from(64 * at - change) }
+  @words[word_count - 1] &= last_word_mask
 }
 
 // Returns the 64 bits that start at this one. Those beyond either end are 0.

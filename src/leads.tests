@@ -23,6 +23,13 @@ test "shifting moves every lead, and keeps what was there" (
   }
 }
 
+test "a lead that's shifted out of range doesn't come back" {
+  var beyond = Leads.empty(), back = Leads.empty()
+  beyond.add_shifted(set_of([800]), 1)
+  back.add_shifted(beyond, -1)
+  expect not back.has(800)
+}
+
 test "the closest pair is as close as any" (left: List<Lead>, right: List<Lead>) {
   gaps = left.flat_map(a => right.map(b => (a + b).abs()))
   pair = closest_pair(set_of(left), set_of(right))

@@ -27,6 +27,13 @@ pub spec fn nobody_is_miscast(night: Night, places: [Place]) -> Bool {
   }
 }
 
+// Even an illegal lineup needs this much, for its gap to mean anything.
+pub spec fn has_known_roles(night: Night, places: [Place]) -> Bool {
+  places.size == night.friends.size and every place in places {
+    if place is :plays(_, role) { role < night.roles.size }
+  }
+}
+
 pub spec fn every_role_is_covered(night: Night, places: [Place]) -> Bool {
   every id, role in night.roles {
     places.count(place => place == :plays(:red, id)) == role.seats

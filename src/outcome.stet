@@ -1,6 +1,6 @@
 // Tonight's lineup beside the old draft, or the reason that there's no lineup.
-import ./balance { Cost, Ratings, gap, repeats }
-import ./lineup { Fault, Place, find_fault, is_legal }
+import ./balance { Cost, Ratings, gap, rates_everyone, repeats }
+import ./lineup { Fault, Place, find_fault, has_known_roles, is_legal }
 import ./night { Night }
 import ./search
 
@@ -40,6 +40,9 @@ pub NoLineup is Shown {
 
 pub fn decide(night: Night, ratings: Ratings, old_places: [Place]) -> Outcome {
   require old_places.size == night.friends.size
+  proved require rates_everyone(night, ratings) and has_known_roles(night, old_places)
+  claim never panics
+  claim terminates
   claim if succeeds {
     result.night == night and result.ratings == ratings and result.old_places == old_places
   }

@@ -2,8 +2,10 @@
 // group, and joins the two that fit together and best cancel each other's lead.
 part proofs/search
 
-import ./balance { Cost, Ratings, gap, repeats }
-import ./half { Half, Partials, agree_on, has_no_repeats, is_part, lead_among, lists, lists_part }
+import ./balance { Cost, Ratings, gap, rates_everyone, repeats }
+import ./half {
+  Half, Partials, agree_on, all_within, has_no_repeats, is_part, lead_among, lists, lists_part,
+}
 import ./leads { Lead, Leads, closest_pair }
 import ./lineup { Place, is_legal }
 import ./night { FriendId, Night, max_side_size }
@@ -15,6 +17,8 @@ import ./shape {
 
 // Returns none if no lineup keeps the rules.
 pub fn best_lineup(night: Night, ratings: Ratings) -> List<Place>? {
+  proved require rates_everyone(night, ratings)
+  claim never panics
   claim if result is some(places) { is_legal(night, places) }
 
   // No legal lineup has a narrower gap, or the same gap with fewer repeats.
@@ -70,6 +74,7 @@ fn split_group(night: Night) -> (List<FriendId>, List<FriendId>) {
   claim are_halves(night.friends.size, result.0, result.1)
   claim has_no_repeats(result.0) and has_no_repeats(result.1)
   claim every id in result.0 { id < night.friends.size and not result.1.has(id) }
+  claim every id in result.1 { id < night.friends.size }
   claim result.0.size <= max_side_size and result.1.size <= max_side_size
 
   ids: List<FriendId> = List.filled_by(night.friends.size, id => id)
@@ -94,6 +99,8 @@ data Partial { shape: Shape, lead: Lead }
 data Join { left: Partial, right: Partial, cost: Cost }
 
 fn best_join(room: Room, left: Partials, right: Partials) -> Join? {
+  proved require all_within(left, room, max_side_size)
+  claim never panics
   claim if result is some(join) { join.is_from(room, left, right) }
   claim every first, first_leads in left {
     every second, second_leads in right {

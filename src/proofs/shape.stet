@@ -57,6 +57,12 @@ pub spec fn Shape.describes(self, night: Night, places: [Place], placed: [Int]) 
   }
 }
 
+// No slot is overfull, and no cohort has more than this many friends, so no count can overflow.
+pub spec fn Shape.is_within(self, room: Room, friend_count: Int) -> Bool {
+  (every slot in 0..slot_count { @edge.taken[slot] <= room.sizes[slot] })
+    and every size in @cohorts { size <= friend_count }
+}
+
 pub spec fn Room.is_filled_by(self, places: [Place]) -> Bool {
   every slot in 0..slot_count {
     @sizes[slot] == in_slot(places, range_list(0, places.size), slot)

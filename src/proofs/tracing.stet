@@ -1,4 +1,4 @@
-// Why the places that are traced back from an entry of a half's list have its shape and its lead.
+// Why each entry of a half's list can be traced back, to places that have its shape and its lead.
 part of half
 
 pub spec fn has_no_repeats(ids: [Int]) -> Bool {
@@ -38,6 +38,45 @@ spec fn is_start(partials: Partials) -> Bool {
       if leads.has(lead) { lead == 0 }
     }
   }
+}
+
+pub spec fn all_within(partials: Partials, room: Room, friend_count: Int) -> Bool {
+  every shape, _ in partials { shape.is_within(room, friend_count) }
+}
+
+// One of the choices makes this entry from an entry of the earlier list.
+spec fn has_source(
+  earlier: Partials,
+  room: Room,
+  turn: Turn,
+  choices: [Choice],
+  later: Shape,
+  lead: Int,
+) -> Bool {
+  any shape, leads in earlier {
+    any choice in choices {
+      shape.with_friend(room, turn, choice.place) == later and leads.has(lead - choice.change)
+    }
+  }
+}
+
+spec fn all_have_sources(
+  earlier: Partials,
+  room: Room,
+  turn: Turn,
+  choices: [Choice],
+  later: Partials,
+) -> Bool {
+  every shape, leads in later {
+    every lead: Lead {
+      if leads.has(lead) { has_source(earlier, room, turn, choices, shape, lead) }
+    }
+  }
+}
+
+spec fn Step.leads_to(self, room: Room, later: Partials) -> Bool {
+  all_within(@before, room, max_side_size)
+    and all_have_sources(@before, room, @turn, @choices, later)
 }
 
 spec fn Choice.is_open_to(self, night: Night, ratings: Ratings, id: Int) -> Bool {
