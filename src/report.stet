@@ -1,12 +1,21 @@
 // Words the outcome for the friends to read.
 import printf
 import unicode
-import ./balance
+import ./balance { share, total }
 import ./lineup { Fault }
-import ./night { Night, Side }
+import ./night { FriendId, Night, RoleId, Side }
 import ./outcome { Outcome }
 
+// Both sides and the bench are printed whole. Padding the sides' columns is only tested.
 pub fn text(outcome: Outcome) -> Text {
+  claim result
+    == side_section(outcome, :red)
+      + "\n"
+      + side_section(outcome, :blue)
+      + "\n"
+      + (if bench(outcome).is_empty() { "" } else { bench(outcome) + "\n" })
+      + gaps(outcome)
+
   sections = [
     side_section(outcome, :red),
     side_section(outcome, :blue),
@@ -21,26 +30,99 @@ table title(side: Side) -> Str {
   :blue => "Blue"
 }
 
-fn side_section(outcome: Outcome, side: Side) -> Text {
-  var rows = List<List<Text>>()
-  for role_id, role in outcome.night.roles {
-    for id, friend in outcome.night.friends {
-      if outcome.places[id] == :plays(side, role_id) {
-        rows.push(["  {role.name}", friend.name, "{outcome.ratings[id][role_id]}"])
+data Player { id: FriendId, role: RoleId }
+
+// Those who are listed under a side, role by role.
+fn players(outcome: Outcome, side: Side) -> List<Player> {
+  claim every player in result { outcome.places.get(player.id) == :plays(side, player.role) }
+  claim every id, place in outcome.places {
+    result.count(player => player.id == id) == Int(place.side() == side)
+  }
+
+  var listed = List<Player>()
+  for role in 0..outcome.night.roles.size {
+    invariant every id, place in outcome.places {
+      listed.count(player => player.id == id)
+        == Int(place is :plays(own_side, own_role) and own_side == side and own_role < role)
+    }
+
+    for id, place in outcome.places {
+      invariant every each, each_place in outcome.places {
+        listed.count(player => player.id == each) == Int(
+          each_place is :plays(own_side, own_role)
+            and own_side == side
+            and (own_role < role or own_role == role and each < id)
+        )
       }
+
+      if place == :plays(side, role) { listed.push(Player { id, role }) }
     }
   }
 
+  listed
+}
+
+fn benched(outcome: Outcome) -> List<FriendId> {
+  claim every id, place in outcome.places {
+    result.count(each => each == id) == Int(place == :sits_out)
+  }
+
+  claim every id in result { id < outcome.places.size }
+
+  var listed = List<FriendId>()
+  for id, place in outcome.places {
+    if place == :sits_out { listed.push(id) }
+  }
+
+  listed
+}
+
+// Everyone is listed exactly once: under red, under blue, or as sitting out.
+pub proof fn everyone_is_listed_once(outcome: Outcome) {
+  claim every id in 0..outcome.night.friends.size {
+    players(outcome, :red).count(player => player.id == id)
+        + players(outcome, :blue).count(player => player.id == id)
+        + benched(outcome).count(each => each == id)
+      == 1
+  }
+}
+
+fn rows(outcome: Outcome, side: Side) -> List<List<Text>> {
+  claim result.size == players(outcome, side).size
+  claim every at, player in players(outcome, side) {
+    result[at] is [role, name, rating]
+      and role == "  {outcome.night.roles[player.role].name}"
+      and name == outcome.night.friends[player.id].name
+      and rating == "{share(outcome.ratings, outcome.places, player.id, side)}"
+  }
+
+  players(outcome, side).map(player => [
+    "  {outcome.night.roles[player.role].name}",
+    outcome.night.friends[player.id].name,
+    "{outcome.ratings[player.id][player.role]}",
+  ])
+}
+
+const alignments: [unicode.Align; 3] = [:left, :left, :right]
+
+fn side_section(outcome: Outcome, side: Side) -> Text {
+  claim result
+    == "{title(side)}, rated {total(outcome.ratings, outcome.places, side)}\n"
+      + unicode.format_table(rows(outcome, side), alignments)
+
   strength = balance.strength(outcome.ratings, outcome.places, side)
-  "{title(side)}, rated {strength}\n{unicode.format_table(rows, [:left, :left, :right])}"
+  "{title(side)}, rated {strength}\n{unicode.format_table(rows(outcome, side), alignments)}"
 }
 
 fn bench(outcome: Outcome) -> Text {
-  var names = ""
-  for id, friend in outcome.night.friends {
-    if outcome.places[id] == :sits_out { names.add(line("  {friend.name}")) }
-  }
+  claim result.is_empty() == benched(outcome).is_empty()
+  claim result.is_empty()
+    or result
+      == "Sitting out\n"
+        + benched(outcome).flat_map(id => line("  {outcome.night.friends[id].name}").bytes)
 
+  var names = ""
+  for id in benched(outcome) { names.add(line("  {outcome.night.friends[id].name}")) }
   if names.is_empty() { "" } else { "Sitting out\n{names}" }
 }
 
@@ -65,4 +147,9 @@ fn describe(night: Night, fault: Fault) -> Text {
 }
 
 // A name mustn't be able to start a line of its own, or send the terminal a command.
-fn line(words: Str) -> Text { "{printf.replace_control_chars(words)}\n" }
+fn line(words: Str) -> Text {
+  claim result.bytes.count(byte => byte == '\n') == 1 and result.ends_with("\n")
+  claim result == "{words}\n" or words.chars.remaining().any(c => c.is_unsafe_to_print())
+
+  "{printf.replace_control_chars(words)}\n"
+}
