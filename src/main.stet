@@ -7,7 +7,7 @@ import io
 import json
 import scan
 import system
-import ./legacy
+import ./legacy { OldScript }
 import ./night { Night }
 import ./outcome { Outcome }
 import ./report
@@ -30,6 +30,12 @@ fn read_text(file: cli.File) -> Text {
 }
 
 fn read_night(file: cli.File) -> Night {
+  claim if succeeds {
+    any io.read_text(path, _) returned source {
+      path == file.path() and tonight.read(source) returns night and night == result
+    }
+  }
+
   source = read_text(file)
   tonight.read(source) catch e {
     fail Failure.bad_input(match e {
@@ -46,6 +52,18 @@ fn read_scores(file: cli.File) -> List<Score> {
 }
 
 fn pick_sides(night: Night, past: [Score]) -> Outcome {
+  // The old script rates and drafts for this same night, and the search gets its answers unchanged.
+  claim if succeeds {
+    result.night == night
+      and (any OldScript.rate(asked, given) returned answer {
+        asked == night and identical(given, past) and answer == :ok(result.ratings)
+      })
+      and (any OldScript.draft(asked, given) returned answer {
+        asked == night and given == result.ratings and answer == :ok(result.old_places)
+      })
+      and (any outcome.decide(_, _, _) returned decided { decided == result })
+  }
+
   ratings = legacy.ratings(night, past) catch _ {
     fail Failure.broke("the old script gave no usable ratings")
   }
@@ -58,6 +76,18 @@ fn pick_sides(night: Night, past: [Score]) -> Outcome {
 }
 
 fn run(options: Options) {
+  // It prints the report on the night in tonight's file, and nothing else.
+  claim if succeeds {
+    any read_night(file) returned night {
+      file == options.tonight and any pick_sides(asked, _) returned picked {
+        asked == night and io.printed() == report.text(picked).bytes
+      }
+    }
+  }
+
+  // There's only "no lineup" if the search said so, and then no sides are printed.
+  claim if fails Failure.no_lineup(_) { outcome.decide failed _ and io.printed() == "".bytes }
+
   night = read_night(options.tonight)
   past = read_scores(options.scores)
   for name in scores.never_scored(night, past) {
