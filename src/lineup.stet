@@ -5,6 +5,9 @@ import ./night { FriendId, Night, RoleId, Side }
 pub type Place = plays(Side, RoleId) | sits_out
 
 pub fn Place.side(self) -> Side? {
+  claim (result is none) == (self == :sits_out)
+  claim if self is :plays(side, _) { result == side }
+
   match self {
     :plays(side, _) => side
     :sits_out => none
@@ -58,9 +61,26 @@ pub type Fault =
   | wrong_cover(Side, RoleId)
   | parted(FriendId, FriendId)
 
+// The lineup really does break this rule, in this way.
+pub spec fn Fault.is_in(self, night: Night, places: [Place]) -> Bool {
+  if places.size != night.friends.size { return self == :wrong_size }
+  match self {
+    :wrong_size => false
+    :miscast(id) => places.get(id) is some(:plays(_, role))
+      and (role >= night.roles.size or night.friends[id].refused.has(role))
+    :wrong_cover(side, id) => night.roles.get(id) is some(role)
+      and places.count(place => place == :plays(side, id)) != role.seats
+    :parted(a, b) => a < places.size
+      and b < places.size
+      and night.friends[a].party == night.friends[b].party
+      and places[a].side() != places[b].side()
+  }
+}
+
 // Returns a rule that the lineup breaks, if there is one.
 pub fn find_fault(night: Night, places: [Place]) -> Fault? {
   claim (result is none) == is_legal(night, places)
+  claim if result is some(fault) { fault.is_in(night, places) }
 
   if places.size != night.friends.size { return :wrong_size }
   find_miscast(night, places) else find_wrong_cover(night, places) else find_parted(night, places)

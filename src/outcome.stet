@@ -15,6 +15,7 @@ pub type Outcome {
 }
   claim is_legal(@night, @places)
   claim (@old_fault is none) == is_legal(@night, @old_places)
+  claim if @old_fault is some(fault) { fault.is_in(@night, @old_places) }
   claim @cost.gap == gap(@ratings, @places) and @old_cost.gap == gap(@ratings, @old_places)
   claim @cost.repeats == repeats(@night, @places)
   // Whatever the old script drafted, it's never both legal and more even.
@@ -70,6 +71,25 @@ pub fn decide(night: Night, ratings: Ratings, old_places: [Place]) -> Outcome {
 
 // Names a simple cause if there is one, so that the friends know what to change.
 fn why_no_lineup(night: Night) -> NoLineup {
+  claim if result is :too_few_friends(needed, present) {
+    present == night.friends.size
+      and present < needed
+      and needed == 2 * night.roles.sum(role => role.seats)
+  }
+
+  claim if result is :too_few_willing(name, needed, willing) {
+    any id, role in night.roles {
+      role.name == name
+        and willing < needed
+        and needed == 2 * role.seats
+        and willing == night.friends.size - night.friends.count(friend => friend.refused.has(id))
+    }
+  }
+
+  // The wishes are only blamed if enough friends have come.
+  claim result is :too_few_friends(_, _)
+    or night.friends.size >= 2 * night.roles.sum(role => role.seats)
+
   if night.spare_friends() < 0 {
     return :too_few_friends(2 * night.side_size(), night.friends.size)
   }
