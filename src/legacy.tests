@@ -1,4 +1,6 @@
-import ./night { Friend, Role }
+import random
+import ./night { Friend, Role, Side }
+import ./samples { night_from, ratings_from }
 
 const five = Night {
   roles: [Role { name: "tank", seats: 1 }, Role { name: "healer", seats: 1 }],
@@ -26,6 +28,78 @@ test "the real script's ratings come back in the night's order" {
 test "the real script's draft comes back as places, and skips a refused role" {
   expect draft(five, five_rated)
     == [:plays(:red, 0), :sits_out, :plays(:blue, 1), :plays(:red, 1), :plays(:blue, 0)]
+}
+
+test "the real script's draft skips each role that a friend refuses, and not just the first" {
+  var picky = five
+  picky.friends[0].refused = each([0, 1], [1, 0])
+  expect draft(picky, five_rated)
+    == [:sits_out, :plays(:blue, 0), :plays(:red, 1), :plays(:blue, 1), :plays(:red, 0)]
+}
+
+// The old draft as NOTES.md describes it. A tie goes to the first friend, and then the first role.
+fn model_draft(night: Night, rated: Ratings) -> List<Place> {
+  var places = List.filled(night.friends.size, Place.sits_out)
+  for turn in 0..2 * night.side_size() {
+    side: Side = if turn % 2 == 0 { :red } else { :blue }
+    var best_rating = -1, pick: (Int, Place)? = none
+    for id, friend in night.friends {
+      for role_id, role in night.roles {
+        place = Place.plays(side, role_id)
+        is_open = places[id] == :sits_out and places.count(each => each == place) < role.seats
+        if is_open and not friend.refused.has(role_id) and rated[id][role_id] > best_rating {
+          best_rating = rated[id][role_id]
+          pick = (id, place)
+        }
+      }
+    }
+
+    if pick is some((id, place)) { places[id] = place }
+  }
+
+  places
+}
+
+test "the real script drafts as a plain model does" (seed: u64) {
+  var rng = random.new(seed)
+  night = night_from(edit rng)
+  rated = ratings_from(edit rng, night)
+  expect draft(night, rated) == model_draft(night, rated)
+}
+
+// A rating as README.md describes it. Counting in parts of `whole` keeps percentiles exact.
+fn model_rating(past: [Score], name: Str, role: Str) -> Int? {
+  rivals = past.filter(row => row.role == role)
+  if rivals.is_empty() { return 50 }
+
+  whole = 2 * rivals.size
+  games = rivals.filter(row => row.name == name).map(game => {
+    2 * rivals.count(row => row.score < game.score) + rivals.count(row => row.score == game.score)
+  })
+
+  (whole / 2 + games.sum()).mul_div(100, whole * (games.size + 1), :half_even)
+}
+
+test "the real script rates as a plain model does" (seed: u64) {
+  var rng = random.new(seed)
+  night = night_from(edit rng)
+  names = night.friends.map(friend => friend.name) + ["Gone"]
+  roles = night.roles.map(role => role.name) + ["a role of another game"]
+  var past = List<Score>()
+  for _ in 0..rng.below(200) {
+    past.push(Score {
+      name: names[rng.below(names.size)],
+      role: roles[rng.below(roles.size)],
+      score: F64(rng.below(21) - 10) / 4.0,
+    })
+  }
+
+  rated = ratings(night, past)
+  for id, friend in night.friends {
+    for role_id, role in night.roles {
+      expect rated[id][role_id] == model_rating(past, friend.name, role.name)
+    }
+  }
 }
 
 test "ratings that miss a friend or a role are refused" {
