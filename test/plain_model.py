@@ -1,0 +1,62 @@
+"""The rules and the best cost, straight from tonight's file. It shares nothing with the search: it
+lists whole teams, and tries every two of them."""
+
+from collections import Counter, defaultdict
+from itertools import combinations
+
+
+def refusals_of(night):
+    return {friend["name"]: friend["refuses"] for friend in night["friends"]}
+
+
+def parts_nobody(night, team):
+    return all(set(party) <= team or team.isdisjoint(party) for party in night["together"])
+
+
+def is_legal(night, picks):
+    """`picks` is {name: (side, role)} for those who play."""
+    refusals = refusals_of(night)
+    sides = [{name: role for name, (side, role) in picks.items() if side == color} for color in ("red", "blue")]
+    return all(
+        Counter(side.values()) == night["roles"]
+        and not any(role in refusals[name] for name, role in side.items())
+        and parts_nobody(night, set(side))
+        for side in sides
+    )
+
+
+def repeats_in(night, team):
+    return sum(set(pair) <= team for old_team in night["last_night"].values() for pair in combinations(old_team, 2))
+
+
+def totals_by_team(night, ratings):
+    """Returns each legal team, with a number whose bit n is set if some choice of roles rates it n."""
+    refusals = refusals_of(night)
+    teams = {frozenset(): 1}
+    for role in Counter(night["roles"]).elements():
+        larger = defaultdict(int)
+        for team, totals in teams.items():
+            for name in refusals.keys() - team:
+                if role not in refusals[name]:
+                    larger[team | {name}] |= totals << ratings[name][role]
+        teams = larger
+    return {team: totals for team, totals in teams.items() if parts_nobody(night, team)}
+
+
+def best_cost(night, ratings):
+    """Returns the least (gap, repeats) of any legal lineup, or None if there isn't one."""
+    names = {friend["name"] for friend in night["friends"]}
+    totals = totals_by_team(night, ratings)
+    repeats = {team: repeats_in(night, team) for team in totals}
+    best = None
+    for red in totals:
+        for blue in map(frozenset, combinations(names - red, len(red))):
+            if blue not in totals:
+                continue
+            # Each two teams come up both ways round, so red can be taken as the stronger.
+            for gap in range(1 + (best[0] if best else totals[red].bit_length())):
+                if totals[red] >> gap & totals[blue]:
+                    cost = (gap, repeats[red] + repeats[blue])
+                    best = min(best or cost, cost)
+                    break
+    return best
