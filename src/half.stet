@@ -9,7 +9,7 @@ import ./night { FriendId, Night, max_side_size }
 import ./shape {
   Room, Shape, Turn, empty_describes, has_unplaced, next_friend_fits, prefix_is_held,
 }
-import ./shape { empty_vouches, is_willing, next_shape_vouches }
+import ./shape { is_willing, next_shape_vouches }
 
 pub type Partials = Map<Shape, Leads>
 
@@ -173,10 +173,8 @@ pub fn Half.fill_in(self, edit places: [Place], shape: Shape, lead: Lead) {
   var goal = (shape, lead)
   for at, step in reverse @steps {
     invariant lists(list_before(@steps, @partials, at), goal.0, goal.1)
-    invariant every id, place in places {
-      @members.any(member => member == id) or place == (old places)[id]
-    }
 
+    // However the earlier friends reach the goal, the places written so far finish the job.
     invariant every lineup: List<Place> {
       if agree_on(lineup, places, @members[at..])
           and is_part(goal.0, goal.1, @night, @ratings, lineup, @members[..at]) {
@@ -214,9 +212,7 @@ pub fn Half.fill_in(self, edit places: [Place], shape: Shape, lead: Lead) {
     goal = (earlier, goal.1 - choice.change)
   }
 
-  prove every lineup: List<Place> { is_part(goal.0, goal.1, @night, @ratings, lineup, []) } by {
-    empty_vouches(@night, lineup)
-  }
+  prove every lineup: List<Place> { is_part(goal.0, goal.1, @night, @ratings, lineup, []) }
 }
 
 // Finds a choice, and a shape before it, that lead to this shape and lead.

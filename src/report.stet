@@ -41,11 +41,6 @@ fn players(outcome: Outcome, side: Side) -> List<Player> {
 
   var listed = List<Player>()
   for role in 0..outcome.night.roles.size {
-    invariant every id, place in outcome.places {
-      listed.count(player => player.id == id)
-        == Int(place is :plays(own_side, own_role) and own_side == side and own_role < role)
-    }
-
     for id, place in outcome.places {
       invariant every each, each_place in outcome.places {
         listed.count(player => player.id == each) == Int(

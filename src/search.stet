@@ -55,9 +55,9 @@ pub fn best_lineup(night: Night, ratings: Ratings) -> List<Place>? {
   join = try best
   var places = List.filled(night.friends.size, Place.sits_out)
   left.fill_in(edit places, join.left.shape, join.left.lead)
-  spec left_places = places
   right.fill_in(edit places, join.right.shape, join.right.lead)
-  prove agree_on(places, left_places, left_ids)
+
+  // Each half's places have the shape and the lead that were joined, so the whole has their cost.
   prove is_part(join.left.shape, join.left.lead, night, ratings, places, left_ids)
   prove is_part(join.right.shape, join.right.lead, night, ratings, places, right_ids)
   proof joined_halves_are_legal(

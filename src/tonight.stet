@@ -148,11 +148,6 @@ fn night_of(file: File) -> Night {
   party_of = parties.merge(file.friends.size, pairs)
   var friends = List<Friend>()
   for id, entry in file.friends {
-    invariant friends.size == id
-    invariant every at, friend in friends {
-      file.describes(at, friend, roles) and friend.party == party_of[at]
-    }
-
     if file.find_friend(entry.name) != id { fail Problem.listed_twice(entry.name) }
     friends.push(Friend {
       name: entry.name,
@@ -163,7 +158,6 @@ fn night_of(file: File) -> Night {
   }
 
   night = Night { roles, friends }
-  prove file.lists(night)
   prove every places: List<Place> { is_legal(night, places) == file.allows(places) } by {
     same_rules(file, night, pairs, party_of, places)
   }

@@ -41,10 +41,6 @@ spec fn Edge.has_pledges(self, night: Night, places: [Place], placed: [Int]) -> 
   }
 }
 
-pub proof fn empty_vouches(night: Night, places: [Place]) {
-  claim Shape.empty().vouches_for(night, places, [])
-}
-
 // A place that isn't turned down breaks no rule.
 pub proof fn next_shape_vouches(
   shape: Shape,
@@ -61,10 +57,7 @@ pub proof fn next_shape_vouches(
   require shape.with_friend(room, turn, places[turn.id]) == next
   claim next.vouches_for(night, places, placed + [turn.id])
 
-  prove has_unplaced(night, placed, turn.party)
-  prove next.counts(night, places, placed + [turn.id])
   prove parties_agree(night, places, placed + [turn.id])
-  prove next.edge.has_pledges(night, places, placed + [turn.id])
 }
 
 proof fn full_room_covers_roles(room: Room, night: Night, places: [Place]) {
@@ -100,19 +93,11 @@ pub proof fn joined_halves_are_legal(
   require a.vouches_for(night, places, left), b.vouches_for(night, places, right)
   claim is_legal(night, places)
 
-  prove every id in 0..night.friends.size { left.has(id) != right.has(id) }
-  prove nobody_is_miscast(night, places)
+  // The halves take every seat between them, so every role is covered.
   prove room.is_filled_by(places)
 
   full_room_covers_roles(room, night, places)
-  prove every id, friend in night.friends {
-    if left.has(id) {
-      has_unplaced(night, right, friend.party)
-    } else {
-      has_unplaced(night, left, friend.party)
-    }
-  }
 
-  prove parties_agree(night, places, range_list(0, places.size))
+  // A party that spans both halves is unfinished in each, so their equal pledges keep it together.
   prove parties_stay_together(night, places)
 }

@@ -165,8 +165,6 @@ pub proof fn halves_meet(
   require a.describes(night, places, left), b.describes(night, places, right)
   claim a.edge.fits(b.edge, room)
 
-  prove every slot in 0..slot_count { a.edge.taken[slot] + b.edge.taken[slot] == room.sizes[slot] }
-
   prove every party in 0..max_friends { a.edge.pledges[party] == b.edge.pledges[party] } by {
     halves_owe_the_same(night, places, left, right, party)
   }

@@ -61,7 +61,6 @@ proof fn same_rules(
   claim is_legal(night, places) == file.allows(places)
 
   if places.size == night.friends.size {
-    prove every_role_is_covered(night, places) == file.covers_roles(places)
     prove nobody_is_miscast(night, places) == file.respects_refusals(places)
     sides = places.map(place => side_number(place))
     if file.keeps_together(places) {

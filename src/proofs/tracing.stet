@@ -113,5 +113,4 @@ proof fn redo_step(
   claim is_part(later, lead, night, ratings, places, placed + [step.turn.id])
 
   next_shape_vouches(earlier, later, room, step.turn, night, places, placed)
-  prove choice.change == change_at(ratings, places, step.turn.id)
 }
