@@ -24,6 +24,8 @@
 ## Other rules
 - Names of friends and roles are compared exactly, including their case. Spaces around a cell in the
   scores are dropped.
+- A control character or a direction mark in a name is printed as U+FFFD or left out, so two names
+  that differ only by those can look the same.
 - A misspelled field, refused role or name in `together` is an error, since ignoring it would break
   a wish. So is a friend who is listed twice, or who came tonight and is on both of last night's sides.
 - Last night's sides and the scores may name friends who haven't come. Their scores still count
