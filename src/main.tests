@@ -138,6 +138,16 @@ test "a friend or a role that the scores never mention gets a warning" with scen
   })
 }
 
+test "a game counts for its friend and role, even with a pasted no-break space" with scenarios {
+  with_tool(() => {
+    night = `{"roles": {"tank": 1}, "friends": [{"name": "Ann"}, {"name": "Bo"}]}`
+    write_file("tanks.csv", tank_scores + "Ann,tank,0\n")
+    plain = run_night(night)
+    write_file("tanks.csv", tank_scores + each("Ann\u{a0},tank,0\n", "Ann,\u{a0}tank,0\n"))
+    expect run_night(night) == plain
+  })
+}
+
 test "a broken answer from the old script exits with 3" with scenarios {
   OldScript.rate.answer_next(each(:ok([]), :canceled))
   with_tool(() => {
