@@ -22,8 +22,8 @@
 7. We're only told that there's no lineup when there really is none.
 
 ## Other rules
-- Names of friends and roles are compared exactly, including their case. Spaces around a cell in the
-  scores are dropped.
+- Names of friends and roles are compared exactly, including their case. Spaces of any kind around a
+  name or a role in the scores are dropped, as the old script drops them.
 - A control character or a direction mark in a name is printed as U+FFFD or left out, so two names
   that differ only by those can look the same.
 - A misspelled field, refused role or name in `together` is an error, since ignoring it would break

@@ -1,5 +1,6 @@
 // Reads past scores, which are a CSV file with a row for each friend in each game.
 import csv
+import ./names
 import ./night { Night }
 
 // A game's own units, where more is better.
@@ -9,7 +10,9 @@ pub data Score { name: Text, role: Text, score: Points }
 Score is csv.Csv
 
 pub fn read(text: Str) -> List<Score> {
-  csv.decode<Score>(text, ',', csv.RecordOptions { trim_cells: true })
+  // `trim_cells` tidies the header too, but only knows spaces and tabs.
+  rows = csv.decode<Score>(text, ',', csv.RecordOptions { trim_cells: true })
+  rows.map(row => Score { ..row, name: names.trim(row.name), role: names.trim(row.role) })
 }
 
 // Tonight's friends and roles that no score mentions, because they're new or spelled another way.

@@ -3,12 +3,9 @@ part proofs/tonight
 
 import json { Json }
 import ./lineup { Place, is_legal, every_role_is_covered, nobody_is_miscast, parties_stay_together }
+import ./names { Name }
 import ./night { Friend, FriendId, Night, Role, RoleId, Seats, Side, max_friends, max_side_size }
 import ./parties { grants, keeps_whole }
-
-// The scores' cells are trimmed, so a name with a space at one end would never match them.
-type Name = Text
-  where not it.is_empty() and it == it.trim(), "can't be blank, or have a space at either end"
 
 data File is Json {
   roles: Map<Name, Seats>,

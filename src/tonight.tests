@@ -48,6 +48,7 @@ test "a misspelled wish is refused, and not ignored" {
 test "a name means one friend, or one role" {
   expect read_with(`"name": "Cy"`, `"name": "Bo"`) fails Problem.listed_twice("Bo")
   expect read_with(`"name": "Cy"`, each(`"name": ""`, `"name": "Cy "`)) fails json.Error { .. }
+  expect read_with(`"name": "Cy"`, `"name": "Cy\u00a0"`) fails json.Error { .. }
   expect read_with("Gone", "Ann") fails Problem.on_both_sides("Ann")
   expect read_with(`"damage": 2`, `"tank": 2`) fails json.Error { .. }
 }
