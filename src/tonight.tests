@@ -53,6 +53,10 @@ test "a name means one friend, or one role" {
   expect read_with(`"damage": 2`, `"tank": 2`) fails json.Error { .. }
 }
 
+test "a stray space doesn't take a friend off last night's side" {
+  expect read_with(`["Cy", "Gone"]`, `["Cy ", "Gone"]`) fails json.Error { .. }
+}
+
 test "a side has one to eight seats" {
   expect read_with(`"tank": 1, "damage": 2`, "") fails Problem.no_roles
   expect read_with(`"tank": 1`, `"tank": 0`) fails json.Error { .. }
