@@ -57,6 +57,15 @@ test "a stray space doesn't take a friend off last night's side" {
   expect read_with(`["Cy", "Gone"]`, `["Cy ", "Gone"]`) fails json.Error { .. }
 }
 
+// No friend or role has such a name, so accepting one could only lose what the file says of them.
+test "a space at one end of any quoted word in the file is refused" {
+  var pieces = whole_file.split('"').map(piece => "{piece}")
+  at = 2 * each(0..pieces.size / 2) + 1
+  space = each(" ", `\t`, "\u{a0}", "\u{3000}")
+  pieces[at] = each(space + pieces[at], pieces[at] + space)
+  expect read(pieces.join("\"")) fails _
+}
+
 test "a side has one to eight seats" {
   expect read_with(`"tank": 1, "damage": 2`, "") fails Problem.no_roles
   expect read_with(`"tank": 1`, `"tank": 0`) fails json.Error { .. }
