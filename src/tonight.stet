@@ -17,7 +17,7 @@ data File is Json {
 data Entry is Json { name: Name, refuses: List<Text> = [] }
 
 // These may name friends who haven't come tonight.
-data LastNight is Json { red: List<Text>, blue: List<Text> }
+data LastNight is Json { red: List<Name>, blue: List<Name> }
 
 pub type Problem =
   | no_roles
