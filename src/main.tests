@@ -86,6 +86,21 @@ test "an old draft that uses up the healers is called illegal" with scenarios {
   })
 }
 
+test "with one on a side, last night's two don't meet again if others are as even" with scenarios {
+  (red, blue) = each(("Ann", "Bo"), ("Bo", "Ann"), ("Bo", "Cy"), ("Cy", "Bo"))
+  night = `
+    {"roles": {"tank": 1}, "last_night": {"red": ["RED"], "blue": ["BLUE"]},
+     "friends": [{"name": "Ann"}, {"name": "Bo"}, {"name": "Cy"}]}
+    `
+  with_tool(() => {
+    // Ann is rated 67, Bo 50 and Cy 33, so Bo is an equally good match for either.
+    write_file("tanks.csv", "name,role,score\nAnn,tank,3\nBo,tank,2\nCy,tank,1\n")
+    report = run_night(night.replace("RED", red).replace("BLUE", blue)).stdout
+    benched = if red == "Bo" { blue } else { red }
+    expect report.contains("Sitting out\n  {benched}\n\nRating gap: 17\n")
+  })
+}
+
 test "a name can't forge a line, whether it plays or sits out" with scenarios {
   with_tool(() => {
     result = run_night(`
