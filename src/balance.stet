@@ -1,6 +1,6 @@
 // How good a lineup is. The rating gap counts first, and then how much it repeats last night.
 import ./lineup { Place, has_known_roles }
-import ./night { Night, Side, max_friends }
+import ./night { Night, Side, max_friends, opposite }
 
 pub const max_rating = 100
 pub type Rating = Int where 0 <= it <= max_rating
@@ -55,6 +55,13 @@ pub fn strength(ratings: Ratings, places: [Place], side: Side) -> Int {
   }
 
   sum
+}
+
+// Tonight's friends are in just the teams that they were in last night, whichever color each has.
+pub fn is_rematch(night: Night, places: [Place]) -> Bool {
+  sides = places.map(place => place.side())
+  sides == night.friends.map(friend => friend.last_side)
+    or sides == night.friends.map(friend => opposite(friend.last_side))
 }
 
 // The number of pairs of friends who were teammates last night, and are again.

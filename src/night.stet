@@ -9,6 +9,12 @@ pub type RoleId = Int where 0 <= it < max_side_size
 
 pub type Side = red | blue
 
+pub table opposite(side: Side?) -> Side? {
+  some(:red)  => :blue
+  some(:blue) => :red
+  none        => none
+}
+
 // How many friends play a role on each side.
 pub type Seats = Int where 1 <= it <= max_side_size
 pub data Role { name: Text, seats: Seats }

@@ -1,5 +1,5 @@
 // Tonight's lineup beside the old draft, or the reason that there's no lineup.
-import ./balance { Cost, Ratings, gap, rates_everyone, repeats }
+import ./balance { Cost, Ratings, gap, is_rematch, rates_everyone, repeats }
 import ./lineup { Fault, Place, find_fault, has_known_roles, is_legal }
 import ./night { Night }
 import ./search
@@ -54,6 +54,13 @@ pub fn decide(night: Night, ratings: Ratings, old_places: [Place]) -> Outcome {
       succeeds
         and result.cost.gap <= gap(ratings, rival)
         and (result.cost.gap < gap(ratings, rival) or result.cost.repeats <= repeats(night, rival))
+    }
+  }
+
+  // They only get last night's teams again if any other teams would be less even.
+  claim every rival: List<Place> {
+    if succeeds and is_rematch(night, result.places) and is_legal(night, rival) {
+      is_rematch(night, rival) or result.cost.gap < gap(ratings, rival)
     }
   }
 
