@@ -194,7 +194,7 @@ fn Entry.refused_roles(self, roles: [Role]) -> List<RoleId> {
   refused
 }
 
-fn LastNight.side_of(self, name: Text) -> Side? {
+fn LastNight.side_of(self, name: Name) -> Side? {
   match (@red.has(name), @blue.has(name)) {
     (true, true) => fail Problem.on_both_sides(name)
     (true, false) => :red
