@@ -12,8 +12,9 @@ pub spec fn rates_everyone(night: Night, ratings: Ratings) -> Bool {
   ratings.size == night.friends.size and every row in ratings { row.size == night.roles.size }
 }
 
-// Less is better, and the fields are compared in this order.
-pub data Cost { gap: Int, repeats: Int }
+// Less is better, and the fields are compared in this order. A side of one has no pairs to repeat,
+// so a rematch has to count by itself.
+pub data Cost { gap: Int, repeats: Int, is_rematch: Bool }
 pub Cost is Ordered
 
 pub fn cost(night: Night, ratings: Ratings, places: [Place]) -> Cost {
@@ -26,6 +27,7 @@ pub fn cost(night: Night, ratings: Ratings, places: [Place]) -> Cost {
   Cost {
     gap: (strength(ratings, places, :red) - strength(ratings, places, :blue)).abs(),
     repeats: count_repeats(night, places),
+    is_rematch: is_rematch(night, places),
   }
 }
 
@@ -84,6 +86,12 @@ pub spec fn both_nights(night: Night, places: [Place], id: Int) -> (Side, Side)?
   friend = try night.friends.get(id)
   place = try places.get(id)
   (try friend.last_side, try place.side())
+}
+
+// A rematch repeats every pair that there is to repeat.
+pub proof fn rematch_repeats_most(night: Night, places: [Place], rival: [Place]) {
+  require is_rematch(night, places), rival.size == places.size
+  claim repeats(night, rival) <= repeats(night, places)
 }
 
 fn count_repeats(night: Night, places: [Place]) -> Int {

@@ -28,7 +28,8 @@ fn repeats_after(last_sides: [Side?]) -> Int {
 
 test "the gap counts each player in the role that they play, and nobody who sits out" {
   expect strength(ratings, places, :red) == 30 and strength(ratings, places, :blue) == 150
-  expect cost(night_after([none; 6]), ratings, places) == Cost { gap: 120, repeats: 0 }
+  expect cost(night_after([none; 6]), ratings, places)
+    == Cost { gap: 120, repeats: 0, is_rematch: false }
 }
 
 test "the same teams are a repeat, whichever color they have" {
@@ -41,7 +42,16 @@ test "sitting out together, on either night, isn't being teammates" {
   expect repeats_after([none, none, :red, :blue, :red, :red]) == 0
 }
 
-test "repeats only break a tie" {
-  expect Cost { gap: 0, repeats: 56 } < Cost { gap: 1, repeats: 0 }
-  expect Cost { gap: 1, repeats: 0 } < Cost { gap: 1, repeats: 1 }
+test "a rematch has both of last night's teams, in either color" {
+  expect is_rematch(night_after([:red, :red, :blue, :blue, none, none]), places)
+  expect is_rematch(night_after([:blue, :blue, :red, :red, none, none]), places)
+  expect not is_rematch(night_after([:red, :red, :blue, none, :blue, none]), places)
+  expect not is_rematch(night_after([:red, :blue, :red, :blue, none, none]), places)
+  expect not is_rematch(night_after([none; 6]), places)
+}
+
+test "repeats and rematches only break a tie" {
+  fresh = Cost { gap: 1, repeats: 0, is_rematch: false }
+  expect Cost { gap: 0, repeats: 56, is_rematch: true } < fresh
+  expect fresh < Cost { ..fresh, repeats: 1 } and fresh < Cost { ..fresh, is_rematch: true }
 }

@@ -65,6 +65,14 @@ pub fn decide(night: Night, ratings: Ratings, old_places: [Place]) -> Outcome {
   }
 
   places = search.best_lineup(night, ratings) else fail why_no_lineup(night)
+  prove every rival: List<Place> {
+    if is_rematch(night, places) and is_legal(night, rival) {
+      repeats(night, rival) <= repeats(night, places)
+    }
+  } by {
+    balance.rematch_repeats_most(night, places, rival)
+  }
+
   Outcome {
     night,
     ratings,

@@ -2,17 +2,17 @@
 // group, and joins the two that fit together and best cancel each other's lead.
 part proofs/search
 
-import ./balance { Cost, Ratings, gap, rates_everyone, repeats }
+import ./balance { Cost, Ratings, gap, is_rematch, rates_everyone, repeats }
 import ./half {
   Half, Partials, agree_on, all_within, has_no_repeats, is_part, lead_among, lists, lists_part,
 }
 import ./leads { Lead, Leads, closest_pair }
 import ./lineup { Place, is_legal }
 import ./night { FriendId, Night, max_side_size }
-import ./shape { Edge, Room, Shape, joined_repeats }
+import ./shape { Edge, Room, Shape, is_joined_rematch, joined_repeats }
 import ./shape {
-  are_halves, halves_are_held, halves_count_repeats, halves_meet, joined_halves_are_legal,
-  legal_lineup_fills_room,
+  are_halves, halves_are_held, halves_count_repeats, halves_meet, halves_spot_a_rematch,
+  joined_halves_are_legal, legal_lineup_fills_room,
 }
 
 // Returns none if no lineup keeps the rules.
@@ -32,6 +32,15 @@ pub fn best_lineup(night: Night, ratings: Ratings) -> List<Place>? {
     }
   }
 
+  // If those both tie, it avoids a rematch.
+  claim every rival: List<Place> {
+    if result is some(places) and is_rematch(night, places) and is_legal(night, rival) {
+      is_rematch(night, rival)
+        or gap(ratings, places) < gap(ratings, rival)
+        or repeats(night, places) < repeats(night, rival)
+    }
+  }
+
   prove every rival: List<Place> {
     if is_legal(night, rival) { Room.of(night) is some(sized) and sized.is_filled_by(rival) }
   } by {
@@ -44,7 +53,9 @@ pub fn best_lineup(night: Night, ratings: Ratings) -> List<Place>? {
   right = Half.list(night, ratings, room, right_ids)
   best = best_join(room, left.partials, right.partials)
   prove every rival: List<Place> {
-    if is_legal(night, rival) { beats(best, gap(ratings, rival), repeats(night, rival)) }
+    if is_legal(night, rival) {
+      beats(best, gap(ratings, rival), repeats(night, rival), is_rematch(night, rival))
+    }
   } by {
     halves_are_held(room, rival, left_ids, right_ids)
     join_beats_lineup(
@@ -65,6 +76,7 @@ pub fn best_lineup(night: Night, ratings: Ratings) -> List<Place>? {
   )
   proof leads_add_up(ratings, places, left_ids, right_ids)
   proof halves_count_repeats(join.left.shape, join.right.shape, night, places, left_ids, right_ids)
+  proof halves_spot_a_rematch(join.left.shape, join.right.shape, night, places, left_ids, right_ids)
   places
 }
 
@@ -161,7 +173,11 @@ fn closest_join(left: Shape, left_leads: Leads, right: Shape, right_leads: Leads
   Join {
     left: Partial { shape: left, lead: left_lead },
     right: Partial { shape: right, lead: right_lead },
-    cost: Cost { gap: (left_lead + right_lead).abs(), repeats: joined_repeats(left, right) },
+    cost: Cost {
+      gap: (left_lead + right_lead).abs(),
+      repeats: joined_repeats(left, right),
+      is_rematch: is_joined_rematch(left, right),
+    },
   }
 }
 

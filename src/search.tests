@@ -29,10 +29,11 @@ fn side_in(place: Place) -> Side? {
   if place is :plays(side, _) { side } else { none }
 }
 
-// Returns the gap and the repeated pairs, or none if the lineup parts a party.
-fn judge(night: Night, ratings: Ratings, places: [Place]) -> (Int, Int)? {
-  var lead = 0, pairs = 0
+// Returns the gap, the repeated pairs and whether it's a rematch, or none if it parts a party.
+fn judge(night: Night, ratings: Ratings, places: [Place]) -> (Int, Int, Bool)? {
+  var lead = 0, pairs = 0, is_same_match = true
   for a, friend in night.friends {
+    if (friend.last_side == none) != (places[a] == :sits_out) { is_same_match = false }
     if places[a] is :plays(side, role) {
       lead += if side == :red { ratings[a][role] } else { -ratings[a][role] }
     }
@@ -42,16 +43,17 @@ fn judge(night: Night, ratings: Ratings, places: [Place]) -> (Int, Int)? {
       if friend.party == night.friends[b].party and not is_same_place { return none }
       were_teammates = friend.last_side != none and friend.last_side == night.friends[b].last_side
       if were_teammates and is_same_place and places[a] != :sits_out { pairs += 1 }
+      if is_same_place != (friend.last_side == night.friends[b].last_side) { is_same_match = false }
     }
   }
 
-  (lead.abs(), pairs)
+  (lead.abs(), pairs, is_same_match)
 }
 
 fn expect_best(night: Night, ratings: Ratings) {
   found = best_lineup(night, ratings)
   var places = List.filled(night.friends.size, Place.sits_out)
-  var best: (Int, Int)? = none, is_listed = false
+  var best: (Int, Int, Bool)? = none, is_listed = false
   each_lineup(night, all_seats(night), edit places, lineup => {
     cost = judge(night, ratings, lineup) else return
     if best is none or best is some(least) and cost < least { best = cost }
@@ -59,7 +61,7 @@ fn expect_best(night: Night, ratings: Ratings) {
   })
 
   expect is_listed == (best is not none)
-  expect found.map(chosen => judge(night, ratings, chosen) else (-1, -1)) == best
+  expect found.map(chosen => judge(night, ratings, chosen) else (-1, -1, false)) == best
 }
 
 const games: List<List<Int>> = [[1], [2], [1, 1], [3], [2, 1], [1, 1, 1]]
@@ -114,7 +116,7 @@ test "two parties of eight give the widest gap there can be" {
   }
 
   ratings: Ratings = List.filled_by(16, id => [100 * (id % 2)])
-  expect judge(night, ratings, best_lineup(night, ratings) else []) == (800, 0)
+  expect judge(night, ratings, best_lineup(night, ratings) else []) == (800, 0, false)
 }
 
 test "last night's teams are broken up, but only if that costs nothing" {
@@ -125,7 +127,22 @@ test "last night's teams are broken up, but only if that costs nothing" {
   }
 
   tied: Ratings = [[60], [40], [60], [40]]
-  expect judge(night, tied, best_lineup(night, tied) else []) == (0, 0)
+  expect judge(night, tied, best_lineup(night, tied) else []) == (0, 0, false)
   untied: Ratings = [[61], [39], [60], [40]]
-  expect judge(night, untied, best_lineup(night, untied) else []) == (0, 2)
+  expect judge(night, untied, best_lineup(night, untied) else []) == (0, 2, true)
+}
+
+test "with one on a side, the search agrees with trying every lineup after any match" {
+  (red, blue) = (each(0..4), each(0..4))
+  var night = Night {
+    roles: [Role { name: "any", seats: 1 }],
+    friends: List.filled_by(4, id => Friend { name: "{id}", party: id }),
+  }
+
+  night.friends[red].last_side = :red
+  night.friends[blue].last_side = :blue
+  expect_best(
+    night,
+    each([[10], [20], [30], [40]], [[10], [10], [50], [50]], [[10], [11], [50], [90]]),
+  )
 }

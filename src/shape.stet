@@ -2,9 +2,9 @@
 // friends with the same Shape can be finished in the same ways, and repeat as many teammates.
 part proofs/shape, proofs/joining
 
-import ./balance { both_nights, old_teammates, are_teammates_again, repeats }
+import ./balance { both_nights, old_teammates, are_teammates_again, is_rematch, repeats }
 import ./lineup { Place, every_role_is_covered, is_legal, nobody_is_miscast, parties_stay_together }
-import ./night { FriendId, Night, RoleId, Side, max_friends, max_side_size }
+import ./night { FriendId, Night, RoleId, Side, max_friends, max_side_size, opposite }
 
 // A slot is a Place as a number: red's roles, then blue's, and then the bench.
 const bench = 2 * max_side_size
@@ -43,7 +43,12 @@ table cohort_of(last_night: Side, tonight: Side) -> Cohort {
   :blue | :blue => 3
 }
 
-pub type Shape { pub readonly edge: Edge, cohorts: [u8; cohort_count] }
+pub type Shape {
+  pub readonly edge: Edge,
+  cohorts: [u8; cohort_count],
+  is_unchanged: Bool = true,  // Everyone so far is where they were last night.
+  is_mirrored: Bool = true,   // The same, but with the colors swapped.
+}
 
 pub fn Shape.empty() -> Shape {
   Shape {
@@ -99,6 +104,8 @@ pub fn Shape.with_friend(self, room: Room, turn: Turn, place: Place) -> Shape? {
     next.cohorts[cohort_of(last_night, tonight)] += 1
   }
 
+  next.is_unchanged = @is_unchanged and place.side() == turn.last_side
+  next.is_mirrored = @is_mirrored and place.side() == opposite(turn.last_side)
   next
 }
 
@@ -124,4 +131,8 @@ pub fn joined_repeats(left: Shape, right: Shape) -> Int {
   }
 
   pairs
+}
+
+pub fn is_joined_rematch(left: Shape, right: Shape) -> Bool {
+  left.is_unchanged and right.is_unchanged or left.is_mirrored and right.is_mirrored
 }

@@ -4,6 +4,7 @@ part of search
 spec fn Join.is_priced(self) -> Bool {
   @cost.gap == (@left.lead + @right.lead).abs()
     and @cost.repeats == joined_repeats(@left.shape, @right.shape)
+    and @cost.is_rematch == is_joined_rematch(@left.shape, @right.shape)
 }
 
 // It joins an entry from each list, the two fit together, and its cost is theirs.
@@ -14,9 +15,12 @@ spec fn Join.is_from(self, room: Room, left: Partials, right: Partials) -> Bool 
     and @is_priced()
 }
 
-spec fn beats(join: Join?, gap: Int, repeats: Int) -> Bool {
+spec fn beats(join: Join?, gap: Int, repeats: Int, is_rematch: Bool) -> Bool {
   join is some(best)
     and (best.cost.gap < gap or best.cost.gap == gap and best.cost.repeats <= repeats)
+    and if best.cost.gap == gap and best.cost.repeats == repeats and best.cost.is_rematch {
+      is_rematch
+    }
 }
 
 // The join is at least as good as any that these two shapes can make.
@@ -29,7 +33,7 @@ spec fn beats_pair(
 ) -> Bool {
   every a: Lead, b: Lead {
     if first_leads.has(a) and second_leads.has(b) {
-      beats(join, (a + b).abs(), joined_repeats(first, second))
+      beats(join, (a + b).abs(), joined_repeats(first, second), is_joined_rematch(first, second))
     }
   }
 }
@@ -67,7 +71,7 @@ proof fn join_beats_lineup(
     }
   }
 
-  claim beats(join, gap(ratings, places), repeats(night, places))
+  claim beats(join, gap(ratings, places), repeats(night, places), is_rematch(night, places))
 
   leads_add_up(ratings, places, left_ids, right_ids)
   prove every first, first_leads in left {
@@ -76,11 +80,12 @@ proof fn join_beats_lineup(
           and first_leads.has(lead_among(ratings, places, left_ids))
           and second.describes(night, places, right_ids)
           and second_leads.has(lead_among(ratings, places, right_ids)) {
-        beats(join, gap(ratings, places), repeats(night, places))
+        beats(join, gap(ratings, places), repeats(night, places), is_rematch(night, places))
       }
     }
   } by {
     halves_meet(first, second, room, night, places, left_ids, right_ids)
     halves_count_repeats(first, second, night, places, left_ids, right_ids)
+    halves_spot_a_rematch(first, second, night, places, left_ids, right_ids)
   }
 }

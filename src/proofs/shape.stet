@@ -42,12 +42,23 @@ spec fn owed_pledge(night: Night, places: [Place], placed: [Int], party: Int) ->
   if is_open { party_pledge(night, places, party) } else { :free }
 }
 
-// The shape has the right number of these friends in each slot and each cohort.
+spec fn has_old_side(night: Night, places: [Place], id: Int) -> Bool {
+  (places.get(id) else :sits_out).side() == night.friends.get(id)?.last_side
+}
+
+spec fn has_opposite_side(night: Night, places: [Place], id: Int) -> Bool {
+  (places.get(id) else :sits_out).side() == opposite(night.friends.get(id)?.last_side)
+}
+
+// The shape has the right number of these friends in each slot and each cohort, and knows whether
+// they're all in last night's teams.
 pub spec fn Shape.counts(self, night: Night, places: [Place], placed: [Int]) -> Bool {
   (every slot in 0..slot_count { @edge.taken[slot] == in_slot(places, placed, slot) })
     and (every cohort in 0..cohort_count {
       @cohorts[cohort] == in_cohort(night, places, placed, cohort)
     })
+    and @is_unchanged == placed.all(id => has_old_side(night, places, id))
+    and @is_mirrored == placed.all(id => has_opposite_side(night, places, id))
 }
 
 // This is the shape of a whole lineup's part, for the friends who are placed.
@@ -217,6 +228,25 @@ pub proof fn halves_count_repeats(
     a.cohorts[cohort] + b.cohorts[cohort]
       == in_cohort(night, places, range_list(0, places.size), cohort)
   }
+}
+
+pub proof fn halves_spot_a_rematch(
+  a: Shape,
+  b: Shape,
+  night: Night,
+  places: [Place],
+  left: [Int],
+  right: [Int],
+) {
+  require places.size == night.friends.size, are_halves(places.size, left, right)
+  require a.counts(night, places, left), b.counts(night, places, right)
+  claim is_joined_rematch(a, b) == is_rematch(night, places)
+
+  prove every id in 0..places.size { left.has(id) or right.has(id) }
+  prove (a.is_unchanged and b.is_unchanged)
+    == every id in 0..places.size { has_old_side(night, places, id) }
+  prove (a.is_mirrored and b.is_mirrored)
+    == every id in 0..places.size { has_opposite_side(night, places, id) }
 }
 
 proof fn slot_is_a_place(places: [Place], place: Place) {
