@@ -111,3 +111,8 @@ test "a draft that misses a friend, or makes up a role, is refused" {
   OldScript.draft.answer_next(:ok(each([], List.filled(5, Place.plays(:red, 2)))))
   expect draft(five, five_rated) fails BadAnswer {}
 }
+
+test "an exception in the real script is a failure, and not a panic" {
+  // With no ratings for the second role, the script raises a KeyError.
+  expect draft(five, List.filled(5, [50])) fails _
+}
