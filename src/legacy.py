@@ -1,5 +1,7 @@
 """The Python side of legacy.stet. The old script goes by names, and the command by positions."""
 
+import operator
+
 import old_script
 from stet import Place, Side
 
@@ -7,7 +9,9 @@ from stet import Place, Side
 def rate(night, scores):
     names, roles = [friend.name for friend in night.friends], [role.name for role in night.roles]
     ratings = old_script.derive_ratings(names, roles, [(row.name, row.role, row.score) for row in scores])
-    return [[ratings[name][role] for role in roles] for name in names]
+
+    # Returning a rating such as 50.5 would be a panic. This raises an exception, which is reported.
+    return [[operator.index(ratings[name][role]) for role in roles] for name in names]
 
 
 def draft(night, ratings):

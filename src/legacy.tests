@@ -114,5 +114,5 @@ test "a draft that misses a friend, or makes up a role, is refused" {
 
 test "an exception in the real script is a failure, and not a panic" {
   // With no ratings for the second role, the script raises a KeyError.
-  expect draft(five, List.filled(5, [50])) fails _
+  expect draft(five, List.filled(5, [50])) fails glue.LibraryError { .. }
 }

@@ -3,6 +3,7 @@
 // Splits tonight's friends into two evenly matched sides, and prints them beside the old draft's
 // gap.
 import cli
+import glue
 import io
 import json
 import scan
@@ -64,12 +65,18 @@ fn pick_sides(night: Night, past: [Score]) -> Outcome {
       and (any outcome.decide(_, _, _) returned decided { decided == result })
   }
 
-  ratings = legacy.ratings(night, past) catch _ {
-    fail Failure.broke("the old script gave no usable ratings")
+  ratings = legacy.ratings(night, past) catch e {
+    fail Failure.broke(match e {
+      glue.LibraryError(exception) => "the old script failed to rate: {exception}"
+      else => "the old script gave no usable ratings"
+    })
   }
 
-  old_places = legacy.draft(night, ratings) catch _ {
-    fail Failure.broke("the old script gave no usable draft")
+  old_places = legacy.draft(night, ratings) catch e {
+    fail Failure.broke(match e {
+      glue.LibraryError(exception) => "the old script failed to draft: {exception}"
+      else => "the old script gave no usable draft"
+    })
   }
 
   outcome.decide(night, ratings, old_places) catch e { fail Failure.no_lineup("no lineup: {e}") }

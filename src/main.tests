@@ -173,6 +173,23 @@ test "a broken answer from the old script exits with 3" with scenarios {
   })
 }
 
+test "an exception in the old script exits with 3, and gives its message" with scenarios {
+  step = each("rate", "draft")
+  exception = glue.LibraryError { message: "KeyError: 'Ann'" }
+  if step == "rate" {
+    OldScript.rate.answer_next(:failed(exception))
+  } else {
+    OldScript.draft.answer_next(:failed(exception))
+  }
+
+  with_tool(() => {
+    expect run_command("tonight.json scores.csv") == CommandResult {
+      exit_code: 3,
+      stderr: "fair-sides: the old script failed to {step}: KeyError: 'Ann'\n",
+    }
+  })
+}
+
 test "a reader that goes away ends the tool with 141" with scenarios {
   with_tool(() => {
     process = start_command("tonight.json scores.csv")
