@@ -65,6 +65,10 @@ fn pick_sides(night: Night, past: [Score]) -> Outcome {
       and (any outcome.decide(_, _, _) returned decided { decided == result })
   }
 
+  claim if fails Failure.no_lineup(_) {
+    any outcome.decide(asked, _, _) failed _ { asked == night }
+  }
+
   ratings = legacy.ratings(night, past) catch e {
     fail Failure.broke(match e {
       glue.LibraryError(exception) => "the old script failed to rate: {exception}"
@@ -92,8 +96,12 @@ fn run(options: Options) {
     }
   }
 
-  // There's only "no lineup" if the search said so, and then no sides are printed.
-  claim if fails Failure.no_lineup(_) { outcome.decide failed _ and io.printed() == "".bytes }
+  // There's only "no lineup" if the search said so of that night, and then no sides are printed.
+  claim if fails Failure.no_lineup(_) {
+    io.printed() == "".bytes and any read_night(file) returned night {
+      file == options.tonight and any outcome.decide(asked, _, _) failed _ { asked == night }
+    }
+  }
 
   night = read_night(options.tonight)
   past = read_scores(options.scores)
