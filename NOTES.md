@@ -11,6 +11,16 @@
   role that they haven't refused, even their weakest.
 - **What did the old script do exactly?** It wasn't given, so it's written here from SPEC.md's one
   sentence about it.
+- **Should a near miss of a friend's name get a warning?** "ann" for "Ann", in last night's sides or
+  in only some of her scores, is silently taken for someone who hasn't come. So last night's teams
+  can come again, or a game can go uncounted. A warning would also fire for two real friends whose
+  names are that close.
+- **Should names that print alike be refused?** They're accepted as different friends. A control
+  character or a direction mark is printed as U+FFFD or left out, so a name of nothing else can be
+  blank, and "Zoë" can be typed in two ways. Refusing the marks would refuse some Hebrew and Arabic
+  names.
+- **Should a party that's larger than a side be an error?** It always sits out, with no reason
+  given, or there's no lineup if it doesn't fit on the bench.
 
 ## Rules that must always hold
 1. I play exactly once, or I'm named as sitting out.
@@ -24,8 +34,8 @@
 ## Other rules
 - Names of friends and roles are compared exactly, including their case. Spaces of any kind around a
   name or a role in the scores are dropped, as the old script drops them.
-- A control character or a direction mark in a name is printed as U+FFFD or left out, so two names
-  that differ only by those can look the same.
+- The command refuses some scores that the old script lets by, and gives the line: a row with too few
+  or too many cells, a stray quote, a line that ends in just CR, or a no-break space beside a number.
 - A misspelled field, refused role or name in `together` is an error, since ignoring it would break
   a wish. So is a friend who is listed twice, or who came tonight and is on both of last night's sides.
 - No name in tonight's file can be blank, or have a space at either end.
@@ -35,7 +45,8 @@
 - Requests to stay together that share a friend are merged: Ann with Bo and Bo with Cy puts all three
   together.
 - Swapping colors doesn't make last night's teams new, and sitting out together isn't being teammates.
-- If lineups tie on both the gap and the repeats, the same files always give the same one.
+- If lineups are equally good by every rule, the same files always give the same one.
+- If the old script ends Python itself, as with `sys.exit`, the command panics and exits with 101.
 - With too few friends for the roles, there's no lineup. The sides don't shrink to fit.
 - The old draft lets red pick first, and takes the highest rating left in a role that the side
   needs. It respects refusals, but not requests to stay together, and may leave a role uncovered.
