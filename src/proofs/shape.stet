@@ -242,7 +242,6 @@ pub proof fn halves_spot_a_rematch(
   require a.counts(night, places, left), b.counts(night, places, right)
   claim is_joined_rematch(a, b) == is_rematch(night, places)
 
-  prove every id in 0..places.size { left.has(id) or right.has(id) }
   prove (a.is_unchanged and b.is_unchanged)
     == every id in 0..places.size { has_old_side(night, places, id) }
   prove (a.is_mirrored and b.is_mirrored)

@@ -63,12 +63,15 @@ proof fn same_rules(
   if places.size == night.friends.size {
     prove nobody_is_miscast(night, places) == file.respects_refusals(places)
     sides = places.map(place => side_number(place))
+
+    // No wish is made up: sides that grant every request keep each merged party whole.
     if file.keeps_together(places) {
       prove grants(sides, pairs)
       prove keeps_whole(sides, party_of)
       prove parties_stay_together(night, places)
     }
 
+    // No wish is lost: each name in a list is in the party of that list's first.
     if parties_stay_together(night, places) {
       prove every (a, b) in pairs { places[a].side() == places[b].side() }
       prove file.keeps_together(places)
