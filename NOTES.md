@@ -1,16 +1,6 @@
 # Notes
 
 ## Open questions
-- **Which game is it?** SPEC.md doesn't say, so tonight's file lists the roles, and how many of each
-  a side needs. That fixes the size of a side, and whoever is left over sits out.
-- **Who should sit out?** Whoever makes the gap narrowest, since the gap is what SPEC.md promises.
-  Nobody is guaranteed a turn, so the same friend can sit out twice running.
-- **Is sitting out together "staying together"?** Taken as yes. Friends who asked are all on one
-  side, or all sit out.
-- **Should friends get their best roles?** SPEC.md only asks for even sides, so a friend may get any
-  role that they haven't refused, even their weakest.
-- **What did the old script do exactly?** It wasn't given, so it's written here from SPEC.md's one
-  sentence about it.
 - **Should a near miss of a friend's name get a warning?** "ann" for "Ann", in last night's sides or
   in only some of her scores, is silently taken for someone who hasn't come. So last night's teams
   can come again, or a game can go uncounted. A warning would also fire for two real friends whose
@@ -32,6 +22,9 @@
 7. We're only told that there's no lineup when there really is none.
 
 ## Other rules
+- Whoever makes the gap narrowest sits out, so the same friend can sit out twice running.
+- A friend may get any role that they haven't refused, even their weakest.
+- Sitting out together is staying together.
 - Names of friends and roles are compared exactly, including their case. Spaces of any kind around a
   name or a role in the scores are dropped, as the old script drops them.
 - The command refuses some scores that the old script lets by, and gives the line: a row with too few
