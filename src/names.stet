@@ -1,4 +1,5 @@
 // The names of friends and roles, which have to match between the two files.
+import printf
 import unicode
 
 // The scores' names are trimmed, so one with a space at either end would never match them.
@@ -8,4 +9,51 @@ pub type Name = Text
 // Drops what the old script does. Python counts four ASCII separators as spaces, beside Unicode's.
 pub fn trim(name: Str) -> Str {
   unicode.trim_where(name, c => c.is_space() or c is '\u{1c}'..='\u{1f}')
+}
+
+// Two different spellings are alike if they differ only in case, in how an accent was typed or in
+// characters that can't be seen, or if the report could print them the same. This isn't transitive:
+// "Ann\t" is alike both "Ann" and "Ann\u{fffd}", which is how it's printed, but those two aren't.
+pub fn are_alike(a: Str, b: Str) -> Bool { Spelling(a).is_alike(Spelling(b)) }
+
+// The forms in which a name is compared, which are too slow to work out again for each pair.
+type Spelling { text: Text, key: Text, turkish_key: Text, on_a_side: Text, on_the_bench: Text }
+
+fn Spelling.new(text: Str) -> Spelling {
+  seen = as_seen(text)
+  Spelling {
+    text,
+    key: unicode.name_key(seen),
+    // In Turkish, I is the capital of ı, and İ is the capital of i.
+    turkish_key: unicode.name_key(seen.replace("I", "ı").replace("İ", "i")),
+    on_a_side: as_seen(unicode.format_table([[text]], [])),
+    on_the_bench: as_seen(printf.replace_control_chars(text)),
+  }
+}
+
+fn Spelling.is_alike(self, other: Spelling) -> Bool {
+  @text != other.text
+    and (@key == other.key
+      or @turkish_key == other.turkish_key
+      or other.is_printed_as(@on_a_side)
+      or other.is_printed_as(@on_the_bench))
+}
+
+fn Spelling.is_printed_as(self, form: Str) -> Bool { form == @on_a_side or form == @on_the_bench }
+
+// What a reader sees of a text. Dropping a mark can leave a space at one end, which goes too.
+fn as_seen(text: Str) -> Text {
+  var visible = ""
+  for c in text.chars {
+    if not is_invisible(c) { visible.push_char(c) }
+  }
+
+  unicode.nfc(trim(visible))
+}
+
+fn is_invisible(c: Char) -> Bool {
+  // The blank Braille pattern and two runs of format characters are in neither of Unicode's lists.
+  c.is_unsafe_to_print()
+    or unicode.is_default_ignorable(c)
+    or c is '\u{2800}' | '\u{fff9}'..='\u{fffb}' | '\u{13430}'..='\u{1343f}'
 }
