@@ -101,6 +101,19 @@ test "with one on a side, last night's two don't meet again if others are as eve
   })
 }
 
+test "a near miss of a friend's name doesn't bring back last night's teams" with scenarios {
+  with_tool(() => {
+    result = run_night(`
+      {"roles": {"tank": 2}, "last_night": {"red": ["ann", "Bo"], "blue": ["cy", "Di"]},
+       "friends": [{"name": "Ann"}, {"name": "Bo"}, {"name": "Cy"}, {"name": "Di"}]}
+      `)
+    expect result == CommandResult {
+      exit_code: 2,
+      stderr: "fair-sides: night.json: ann is in \"last_night\", but tonight it's spelled Ann\n",
+    }
+  })
+}
+
 test "a name can't forge a line, whether it plays or sits out" with scenarios {
   with_tool(() => {
     result = run_night(`
