@@ -3,7 +3,7 @@ part proofs/tonight
 
 import json { Json }
 import ./lineup { Place, is_legal, every_role_is_covered, nobody_is_miscast, parties_stay_together }
-import ./names { Name }
+import ./names { Name, are_alike }
 import ./night { Friend, FriendId, Night, Role, RoleId, Seats, Side, max_friends, max_side_size }
 import ./parties { grants, keeps_whole }
 
@@ -53,6 +53,14 @@ spec fn File.is_valid(self) -> Bool {
     and (every entry in @friends {
       not (@last_night.red.has(entry.name) and @last_night.blue.has(entry.name))
     })
+    and @spells_names_one_way()
+}
+
+spec fn File.spells_names_one_way(self) -> Bool {
+  every entry in @friends {
+    (every name in @last_night.red { not are_alike(name, entry.name) })
+      and (every name in @last_night.blue { not are_alike(name, entry.name) })
+  }
 }
 
 spec fn File.has_role(self, name: Str) -> Bool {
