@@ -32,6 +32,8 @@
 - A misspelled field, refused role or name in `together` is an error, since ignoring it would break
   a wish. So is a friend who is listed twice, or who came tonight and is on both of last night's sides.
 - No name in tonight's file can be blank, or have a space at either end.
+- A name in last night's sides that's alike a friend's is an error. The message is about the first
+  such name, red before blue.
 - Last night's sides and the scores may name friends who haven't come. Their scores still count
   toward the percentiles.
 - A friend or a role that the scores never mention gets a warning on standard error.

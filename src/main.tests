@@ -109,7 +109,7 @@ test "a near miss of a friend's name doesn't bring back last night's teams" with
       `)
     expect result == CommandResult {
       exit_code: 2,
-      stderr: "fair-sides: night.json: ann is in \"last_night\", but tonight it's spelled Ann\n",
+      stderr: "fair-sides: night.json: \"last_night\" has ann, but tonight it's spelled Ann\n",
     }
   })
 }

@@ -16,6 +16,55 @@ pub fn trim(name: Str) -> Str {
 // "Ann\t" is alike both "Ann" and "Ann\u{fffd}", which is how it's printed, but those two aren't.
 pub fn are_alike(a: Str, b: Str) -> Bool { Spelling(a).is_alike(Spelling(b)) }
 
+// A spelling, the position where it's first written, and the known names that it's alike.
+pub data NearMiss { written: Text, at: Size, meant: List<Text> }
+
+spec fn NearMiss.is_in(self, written: [Text], known: [Text]) -> Bool {
+  written.find(@written) == @at
+    and not @meant.is_empty()
+    and (every name in @meant { known.has(name) })
+    and (every name in known { @meant.has(name) == are_alike(@written, name) })
+}
+
+// Lists each spelling in `written` that's alike a known name, once, in the order that they come.
+pub fn near_misses(written: [Text], known: [Text]) -> List<NearMiss> {
+  claim every miss in result { miss.is_in(written, known) }
+  claim every i in 1..result.size { result[i - 1].at < result[i].at }
+  claim every text in written {
+    every name in known {
+      if are_alike(text, name) {
+        any miss in result { miss.written == text }
+      }
+    }
+  }
+
+  spellings = known.map(name => Spelling(name))
+  var seen = Set<Text>(), misses = List<NearMiss>()
+  for at, text in written {
+    invariant every each: Text { seen.has(each) == written[..at].has(each) }
+    invariant every miss in misses { miss.at < at and miss.is_in(written, known) }
+    invariant every each in written[..at] {
+      every name in known {
+        if are_alike(each, name) {
+          any miss in misses { miss.written == each }
+        }
+      }
+    }
+
+    if not seen.add(text) { continue }
+    spelling = Spelling(text)
+    meant = spellings.filter(other => spelling.is_alike(other)).map(other => other.text)
+    prove every id, name in known {
+      spellings[id] == Spelling(name) and spellings[id].text == name
+    }
+
+    prove every name in known { meant.has(name) == are_alike(text, name) }
+    if not meant.is_empty() { misses.push(NearMiss { written: text, at, meant }) }
+  }
+
+  misses
+}
+
 // The forms in which a name is compared, which are too slow to work out again for each pair.
 type Spelling { text: Text, key: Text, turkish_key: Text, on_a_side: Text, on_the_bench: Text }
 

@@ -3,7 +3,7 @@ part proofs/tonight
 
 import json { Json }
 import ./lineup { Place, is_legal, every_role_is_covered, nobody_is_miscast, parties_stay_together }
-import ./names { Name, are_alike }
+import ./names { Name, are_alike, near_misses }
 import ./night { Friend, FriendId, Night, Role, RoleId, Seats, Side, max_friends, max_side_size }
 import ./parties { grants, keeps_whole }
 
@@ -27,6 +27,7 @@ pub type Problem =
   | unknown_role(friend: Text, role: Text)
   | unknown_friend(Text)
   | on_both_sides(Text)
+  | misspelled_last_night(written: Text, friend: Text)
 
 pub Problem is Shown {
   fn text(self) -> LogLine {
@@ -38,6 +39,8 @@ pub Problem is Shown {
       :unknown_role(friend, role) => "{friend} refuses {role}, which isn't one of the roles"
       :unknown_friend(name) => "{name} is in \"together\", but isn't one of tonight's friends"
       :on_both_sides(name) => "{name} is on both of last night's sides"
+      :misspelled_last_night(written, friend) =>
+        "\"last_night\" has {written}, but tonight it's spelled {friend}"
     }
   }
 }
@@ -162,12 +165,23 @@ fn night_of(file: File) -> Night {
     })
   }
 
+  file.check_spellings()
   night = Night { roles, friends }
   prove every places: List<Place> { is_legal(night, places) == file.allows(places) } by {
     same_rules(file, night, pairs, party_of, places)
   }
 
   night
+}
+
+fn File.check_spellings(self) {
+  claim succeeds == @spells_names_one_way()
+
+  friends: List<Text> = @friends.map(entry => entry.name)
+  played: List<Text> = (@last_night.red + @last_night.blue).map(name => name)
+  if near_misses(played, friends).first() is some(miss) {
+    fail Problem.misspelled_last_night(miss.written, miss.meant[0])
+  }
 }
 
 fn File.find_friend(self, name: Str) -> FriendId {

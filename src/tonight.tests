@@ -57,6 +57,22 @@ test "a stray space doesn't take a friend off last night's side" {
   expect read_with(`["Cy", "Gone"]`, `["Cy ", "Gone"]`) fails json.Error { .. }
 }
 
+test "the first near miss in last night's sides is refused, red before blue" {
+  sides = `"red": ["Cy", "Gone"], "blue": ["Ann"]`
+  expect read_with(
+    sides,
+    `"blue": ["ann"], "red": ["Bo", "DI", "cy"]`,
+  ) fails Problem.misspelled_last_night("DI", "Di")
+  expect read_with(
+    sides,
+    `"red": ["Ann"], "blue": ["Bo", "Ann\u200e"]`,
+  ) fails Problem.misspelled_last_night("Ann\u{200e}", "Ann")
+}
+
+test "any other name in last night's sides is someone who hasn't come" {
+  expect read_with(`"Gone"`, each(`"Anne"`, `"Dí"`, `"Gone", "gone"`, `"Tank"`)) == read(whole_file)
+}
+
 // No friend or role has such a name, so accepting one could only lose what the file says of them.
 test "a space at one end of any quoted word in the file is refused" {
   var pieces = whole_file.split('"').map(piece => "{piece}")
