@@ -114,6 +114,24 @@ test "a near miss of a friend's name doesn't bring back last night's teams" with
   })
 }
 
+test "a direction mark doesn't make a second Ann" with scenarios {
+  with_tool(() => {
+    result = run_night(`
+      {"roles": {"tank": 1}, "friends": [{"name": "Ann"}, {"name": "Bo"}, {"name": "Ann\u200e"}]}
+      `)
+    expect result.exit_code == 2 and result.stdout == "" and result.stderr.count("Ann") >= 2
+  })
+}
+
+test "a name that's only a direction mark is blank" with scenarios {
+  with_tool(() => {
+    result = run_night(`
+      {"roles": {"tank": 1}, "friends": [{"name": "Ann"}, {"name": "Bo"}, {"name": "\u200e"}]}
+      `)
+    expect result.exit_code == 2 and result.stdout == "" and result.stderr.contains("blank")
+  })
+}
+
 test "a name can't forge a line, whether it plays or sits out" with scenarios {
   with_tool(() => {
     result = run_night(`
