@@ -60,10 +60,14 @@ spec fn File.is_valid(self) -> Bool {
 }
 
 spec fn File.spells_names_one_way(self) -> Bool {
-  every entry in @friends {
-    (every name in @last_night.red { not are_alike(name, entry.name) })
+  (every entry in @friends {
+    (every other in @friends { not are_alike(other.name, entry.name) })
+      and (every name in @last_night.red { not are_alike(name, entry.name) })
       and (every name in @last_night.blue { not are_alike(name, entry.name) })
-  }
+  })
+    and (every role in @roles.entry_list() {
+      every other in @roles.entry_list() { not are_alike(other.key, role.key) }
+    })
 }
 
 spec fn File.has_role(self, name: Str) -> Bool {

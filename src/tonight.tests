@@ -82,6 +82,17 @@ test "a space at one end of any quoted word in the file is refused" {
   expect read(pieces.join("\"")) fails _
 }
 
+test "a name with nothing visible in it is refused as blank, wherever it is in the file" {
+  name = each(`"tank"`, `"damage"]`, `"Ann",`, `"Di"]`, `"Gone"`, `"Ann"]}`)
+  unseen = each(`\u200e`, `\u0001`, `\u200b \u2060`, `\u3164`, `\ufe0f`, `\u2800`, " ", "")
+  _ = read_with(name, "\"{unseen}\"{name.cut_last('"').1 else ""}") catch e {
+    expect "{e}".contains("blank")
+    return
+  }
+
+  panic("it was accepted")
+}
+
 test "a side has one to eight seats" {
   expect read_with(`"tank": 1, "damage": 2`, "") fails Problem.no_roles
   expect read_with(`"tank": 1`, `"tank": 0`) fails json.Error { .. }
