@@ -5,10 +5,6 @@
   in only some of her scores, is silently taken for someone who hasn't come. So last night's teams
   can come again, or a game can go uncounted. A warning would also fire for two real friends whose
   names are that close.
-- **Should names that print alike be refused?** They're accepted as different friends. A control
-  character or a direction mark is printed as U+FFFD or left out, so a name of nothing else can be
-  blank, and "Zoë" can be typed in two ways. Refusing the marks would refuse some Hebrew and Arabic
-  names.
 - **Should a party that's larger than a side be an error?** It always sits out, with no reason
   given, or there's no lineup if it doesn't fit on the bench.
 
@@ -20,6 +16,7 @@
 5. The rating gap is never wider than in a legal old draft.
 6. We don't get last night's teams again when other teams would be just as even.
 7. We're only told that there's no lineup when there really is none.
+8. Two friends are never printed under the same name.
 
 ## Other rules
 - Whoever makes the gap narrowest sits out, so the same friend can sit out twice running.
@@ -31,7 +28,9 @@
   or too many cells, a stray quote, a line that ends in just CR, or a no-break space beside a number.
 - A misspelled field, refused role or name in `together` is an error, since ignoring it would break
   a wish. So is a friend who is listed twice, or who came tonight and is on both of last night's sides.
-- No name in tonight's file can be blank, or have a space at either end.
+- No name in tonight's file can be blank, or have a space at either end. A name with nothing visible
+  in it is blank, but a visible one may hold a direction mark.
+- Two of tonight's friends that are alike are an error, as are two of its roles.
 - A name in last night's sides that's alike a friend's is an error. The message is about the first
   such name, red before blue.
 - Last night's sides and the scores may name friends who haven't come. Their scores still count

@@ -4,7 +4,12 @@ import unicode
 
 // The scores' names are trimmed, so one with a space at either end would never match them.
 pub type Name = Text
-  where not it.is_empty() and it == trim(it), "can't be blank, or have a space at either end"
+  where not is_blank(it) and it == trim(it), "can't be blank, or have a space at either end"
+
+// A name in a wish, which is then looked up among tonight's friends or roles.
+pub type Mention = Text where not is_blank(it), "can't be blank"
+
+fn is_blank(text: Str) -> Bool { text.chars.all(c => c.is_space() or is_invisible(c)) }
 
 // Drops what the old script does. Python counts four ASCII separators as spaces, beside Unicode's.
 pub fn trim(name: Str) -> Str {

@@ -3,18 +3,18 @@ part proofs/tonight
 
 import json { Json }
 import ./lineup { Place, is_legal, every_role_is_covered, nobody_is_miscast, parties_stay_together }
-import ./names { Name, are_alike, near_misses }
+import ./names { Mention, Name, are_alike, near_misses }
 import ./night { Friend, FriendId, Night, Role, RoleId, Seats, Side, max_friends, max_side_size }
 import ./parties { grants, keeps_whole }
 
 data File is Json {
   roles: Map<Name, Seats>,
   friends: List<Entry>,
-  together: List<List<Text>> = [],
+  together: List<List<Mention>> = [],
   last_night: LastNight = LastNight { red: [], blue: [] },
 }
 
-data Entry is Json { name: Name, refuses: List<Text> = [] }
+data Entry is Json { name: Name, refuses: List<Mention> = [] }
 
 // These may name friends who haven't come tonight.
 data LastNight is Json { red: List<Name>, blue: List<Name> }
@@ -27,6 +27,8 @@ pub type Problem =
   | unknown_role(friend: Text, role: Text)
   | unknown_friend(Text)
   | on_both_sides(Text)
+  | friends_alike(Text, Text)
+  | roles_alike(Text, Text)
   | misspelled_last_night(written: Text, friend: Text)
 
 pub Problem is Shown {
@@ -39,6 +41,8 @@ pub Problem is Shown {
       :unknown_role(friend, role) => "{friend} refuses {role}, which isn't one of the roles"
       :unknown_friend(name) => "{name} is in \"together\", but isn't one of tonight's friends"
       :on_both_sides(name) => "{name} is on both of last night's sides"
+      :friends_alike(a, b) => "the friends {a} and {b} are too alike to tell apart"
+      :roles_alike(a, b) => "the roles {a} and {b} are too alike to tell apart"
       :misspelled_last_night(written, friend) =>
         "\"last_night\" has {written}, but tonight it's spelled {friend}"
     }
@@ -182,6 +186,15 @@ fn File.check_spellings(self) {
   claim succeeds == @spells_names_one_way()
 
   friends: List<Text> = @friends.map(entry => entry.name)
+  if near_misses(friends, friends).first() is some(miss) {
+    fail Problem.friends_alike(miss.written, miss.meant[0])
+  }
+
+  roles: List<Text> = @roles.map((name, _) => name)
+  if near_misses(roles, roles).first() is some(miss) {
+    fail Problem.roles_alike(miss.written, miss.meant[0])
+  }
+
   played: List<Text> = (@last_night.red + @last_night.blue).map(name => name)
   if near_misses(played, friends).first() is some(miss) {
     fail Problem.misspelled_last_night(miss.written, miss.meant[0])

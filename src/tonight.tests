@@ -53,6 +53,22 @@ test "a name means one friend, or one role" {
   expect read_with(`"damage": 2`, `"tank": 2`) fails json.Error { .. }
 }
 
+test "two friends or two roles that are alike are refused, with both spellings" {
+  expect read_with(`{"name": "Di"}`, `{"name": "Di"}, {"name": "BO"}`) fails Problem.friends_alike(
+    "Bo",
+    "BO",
+  )
+  expect read_with(`"damage": 2`, `"damage": 2, "Tank": 1`) fails Problem.roles_alike(
+    "tank",
+    "Tank",
+  )
+}
+
+test "a visible name may hold a direction mark, or be alike a role" {
+  name = each("\u{5d3}\u{5df}\u{200f}", "\u{200e}Cy", "Tank")
+  expect read_with("Cy", name).friends[2].name == name
+}
+
 test "a stray space doesn't take a friend off last night's side" {
   expect read_with(`["Cy", "Gone"]`, `["Cy ", "Gone"]`) fails json.Error { .. }
 }

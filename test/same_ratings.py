@@ -11,7 +11,7 @@ import sys
 from pathlib import Path
 
 OLD_SCRIPT = Path(__file__).resolve().parent.parent / "legacy" / "old_script.py"
-NAMES = ["Ann", "ann", "Ann Marie", "Zoë", "李雷", "Cy, Jr.", '"Bo"', "42"]
+NAMES = ["Ann", "Anne", "Ann Marie", "Zoë", "李雷", "Cy, Jr.", '"Bo"', "42"]
 SPACES = [c for c in map(chr, range(sys.maxunicode + 1)) if c.isspace()]
 
 # These can't be seen either, but they aren't spaces, so they make a different name.
@@ -28,7 +28,7 @@ def write_scores(rng, padding):
         writer = csv.DictWriter(file, columns, quoting=quoting)
         writer.writeheader()
         for _ in range(80):
-            name, role = rng.choice(NAMES + ["Gone"]), rng.choice(["tank", "tank", "healer"])
+            name, role = rng.choice(NAMES + ["ann", "Gone"]), rng.choice(["tank", "tank", "healer"])
             writer.writerow({"name": padded(name), "role": padded(role), "score": rng.randint(-40, 40) / 4})
 
 
