@@ -109,7 +109,7 @@ test "a near miss of a friend's name doesn't bring back last night's teams" with
       `)
     expect result == CommandResult {
       exit_code: 2,
-      stderr: "fair-sides: night.json: \"last_night\" has ann, but tonight it's spelled Ann\n",
+      stderr: "fair-sides: night.json: \"last_night\" has \"ann\", but tonight it's \"Ann\"\n",
     }
   })
 }
@@ -120,6 +120,17 @@ test "a direction mark doesn't make a second Ann" with scenarios {
       {"roles": {"tank": 1}, "friends": [{"name": "Ann"}, {"name": "Bo"}, {"name": "Ann\u200e"}]}
       `)
     expect result.exit_code == 2 and result.stdout == "" and result.stderr.count("Ann") >= 2
+  })
+}
+
+test "a message shows how two names that look the same were typed" with scenarios {
+  with_tool(() => {
+    result = run_night(`
+      {"roles": {"tank": 1}, "friends": [{"name": "Zo\u00eb"}, {"name": "Zoe\u0308\u200b"}]}
+      `)
+    expect result.stderr
+      == "fair-sides: night.json: the friends \"Zoë\" and \"Zoe\u{308}\u{200b}\" "
+        + "(typed \"Zoe<U+0308><U+200B>\") are too alike to tell apart\n"
   })
 }
 

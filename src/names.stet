@@ -70,6 +70,14 @@ pub fn near_misses(written: [Text], known: [Text]) -> List<NearMiss> {
   misses
 }
 
+// A name for a message about spelling. If a reader couldn't see how it was typed, that's added.
+pub fn spelled_out(name: Str) -> LogLine {
+  if name == as_seen(name) { return "{name}" }
+  typed =
+    name.chars.map(c => if c is ' '..='~' { "{c}" } else { "<U+{Int(c).hex(4).upper_ascii()}>" })
+  "{name} (typed {typed.join("")})"
+}
+
 // The forms in which a name is compared, which are too slow to work out again for each pair.
 type Spelling { text: Text, key: Text, turkish_key: Text, on_a_side: Text, on_the_bench: Text }
 

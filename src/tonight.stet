@@ -3,7 +3,7 @@ part proofs/tonight
 
 import json { Json }
 import ./lineup { Place, is_legal, every_role_is_covered, nobody_is_miscast, parties_stay_together }
-import ./names { Mention, Name, are_alike, near_misses }
+import ./names { Mention, Name, are_alike, near_misses, spelled_out }
 import ./night { Friend, FriendId, Night, Role, RoleId, Seats, Side, max_friends, max_side_size }
 import ./parties { grants, keeps_whole }
 
@@ -41,10 +41,12 @@ pub Problem is Shown {
       :unknown_role(friend, role) => "{friend} refuses {role}, which isn't one of the roles"
       :unknown_friend(name) => "{name} is in \"together\", but isn't one of tonight's friends"
       :on_both_sides(name) => "{name} is on both of last night's sides"
-      :friends_alike(a, b) => "the friends {a} and {b} are too alike to tell apart"
-      :roles_alike(a, b) => "the roles {a} and {b} are too alike to tell apart"
+      :friends_alike(a, b) =>
+        "the friends {spelled_out(a)} and {spelled_out(b)} are too alike to tell apart"
+      :roles_alike(a, b) =>
+        "the roles {spelled_out(a)} and {spelled_out(b)} are too alike to tell apart"
       :misspelled_last_night(written, friend) =>
-        "\"last_night\" has {written}, but tonight it's spelled {friend}"
+        "\"last_night\" has {spelled_out(written)}, but tonight it's {spelled_out(friend)}"
     }
   }
 }
