@@ -195,6 +195,33 @@ test "a friend or a role that the scores never mention gets a warning" with scen
   })
 }
 
+test "games under a near miss get one warning, and still aren't counted" with scenarios {
+  night = `{"roles": {"tank": 1}, "friends": [{"name": "Ann"}, {"name": "Bo"}, {"name": "Cy"}]}`
+  with_tool(() => {
+    write_file(
+      "tanks.csv",
+      "name,role,score\nAnn,tank,5\nann,tank,90\nann,tank,80\nBo,tank,10\nCy,tank,70\n",
+    )
+    expect run_night(night) == CommandResult {
+      stdout: "Red, rated 50\n  tank  Cy  50\n\nBlue, rated 40\n  tank  Bo  40\n\n"
+        + "Sitting out\n  Ann\n\nRating gap: 10\nOld draft's gap: 10\n",
+      stderr: uncounted("name", "ann", 3, "Ann"),
+    }
+
+    write_file("tanks.csv", "name,role,score\nAnn,tank,5\nAnn,Tank,90\nAnn,Tank,80\nBo,tank,10\n")
+    expect run_night(night.replace(`, {"name": "Cy"}`, "")) == CommandResult {
+      stdout: "Red, rated 38\n  tank  Ann  38\n\nBlue, rated 62\n  tank  Bo  62\n\n"
+        + "Rating gap: 24\nOld draft's gap: 24\n",
+      stderr: uncounted("role", "Tank", 3, "tank"),
+    }
+  })
+}
+
+fn uncounted(column: Str, written: Str, line: Int, meant: Str) -> Text {
+  "fair-sides: the scores have the {column} \"{written}\", first on line {line}, "
+    + "and those games aren't counted for \"{meant}\"\n"
+}
+
 test "a game counts for its friend and role, even with a pasted no-break space" with scenarios {
   with_tool(() => {
     night = `{"roles": {"tank": 1}, "friends": [{"name": "Ann"}, {"name": "Bo"}]}`
