@@ -1,4 +1,5 @@
 // These tests run the real main, with the real old script, on a simulated machine.
+import random
 import server/scenarios { CommandResult, run_command, start_command, write_file }
 import ./legacy { OldScript }
 
@@ -220,6 +221,54 @@ test "games under a near miss get one warning, and still aren't counted" with sc
 fn uncounted(column: Str, written: Str, line: Int, meant: Str) -> Text {
   "fair-sides: the scores have the {column} \"{written}\", first on line {line}, "
     + "and those games aren't counted for \"{meant}\"\n"
+}
+
+// Ways to write a cell, each with the spelling of tonight's that it's a near miss of.
+const name_cells: [(Str, Str?)] = [
+  ("Ann", none),
+  ("ann", "Ann"),
+  ("ANN", "Ann"),
+  ("Anne", none),
+  ("Zoë", none),
+  ("ZOË", "Zoë"),
+  ("Zoe", none),
+  ("Tank", none),
+  ("gone", none),
+  ("Gone", none),
+]
+
+const role_cells: [(Str, Str?)] = [
+  ("tank", none),
+  ("Tank", "tank"),
+  ("TANK", "tank"),
+  ("ann", none),
+]
+
+test "each near miss in untidy scores is reported once, with its first line" (seed: u64)
+    with scenarios {
+  var rng = random.new(seed), sheet = "note, name,role,score\n,Ann,tank,1\n,Zoë,tank,2\n"
+  var expected = Map<(Text, Text), Text>()
+  for _ in 0..rng.below(12) {
+    sheet.add(["", "", "\n", "\r\n", ",,,\n", "\"\",\"\",\"\",\"\"\n"][rng.below(6)])
+    line = sheet.count("\n") + 1
+    sheet.add(["", "won", "\"two\nlines\""][rng.below(3)])
+    for (column, cells) in [("name", name_cells), ("role", role_cells)] {
+      (written, meant) = cells[rng.below(cells.size)]
+      sheet.add(",{written}{["", " ", "\u{a0}"][rng.below(3)]}")
+      if meant is some(name) {
+        _ = expected.get_or_insert((column, written), uncounted(column, written, line, name))
+      }
+    }
+
+    sheet.add(",3\n")
+  }
+
+  with_tool(() => {
+    write_file("tanks.csv", sheet)
+    result = run_night(`{"roles": {"tank": 1}, "friends": [{"name": "Ann"}, {"name": "Zoë"}]}`)
+    expect result.exit_code == 0
+    expect result.stderr.lines().map(line => "{line}\n").sorted() == expected.values().sorted()
+  })
 }
 
 test "a game counts for its friend and role, even with a pasted no-break space" with scenarios {
