@@ -1,10 +1,6 @@
 # Notes
 
 ## Open questions
-- **Should a near miss of a friend's name get a warning?** "ann" for "Ann", in last night's sides or
-  in only some of her scores, is silently taken for someone who hasn't come. So last night's teams
-  can come again, or a game can go uncounted. A warning would also fire for two real friends whose
-  names are that close.
 - **Should a party that's larger than a side be an error?** It always sits out, with no reason
   given, or there's no lineup if it doesn't fit on the bench.
 
@@ -17,6 +13,7 @@
 6. We don't get last night's teams again when other teams would be just as even.
 7. We're only told that there's no lineup when there really is none.
 8. Two friends are never printed under the same name.
+9. If my name or role is spelled two ways that are alike, I'm told.
 
 ## Other rules
 - Whoever makes the gap narrowest sits out, so the same friend can sit out twice running.
@@ -36,6 +33,8 @@
 - Last night's sides and the scores may name friends who haven't come. Their scores still count
   toward the percentiles.
 - A friend or a role that the scores never mention gets a warning on standard error.
+- So does each spelling in the scores that's alike a friend's name or a role, once, with the line on
+  which its first row starts. Names are only compared with names, and roles with roles.
 - Requests to stay together that share a friend are merged: Ann with Bo and Bo with Cy puts all three
   together.
 - Swapping colors doesn't make last night's teams new, and sitting out together isn't being teammates.

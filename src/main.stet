@@ -12,7 +12,7 @@ import ./legacy { OldScript }
 import ./night { Night }
 import ./outcome { Outcome }
 import ./report
-import ./scores { Score }
+import ./scores { Score, Sheet }
 import ./tonight
 
 // Splits friends into two evenly matched sides, with every role covered.
@@ -47,7 +47,7 @@ fn read_night(file: cli.File) -> Night {
   }
 }
 
-fn read_scores(file: cli.File) -> List<Score> {
+fn read_scores(file: cli.File) -> Sheet {
   source = read_text(file)
   scores.read(source) catch e { fail Failure.bad_input("{file}: {e}") }
 }
@@ -105,11 +105,13 @@ fn run(options: Options) {
 
   night = read_night(options.tonight)
   past = read_scores(options.scores)
-  for name in scores.never_scored(night, past) {
+  for name in scores.never_scored(night, past.rows) {
     Log.line("fair-sides: no past scores for {name}, so those ratings are a guess")
   }
 
-  sides = report.text(pick_sides(night, past))
+  for games in scores.uncounted(night, past) { Log.line("fair-sides: {games}") }
+
+  sides = report.text(pick_sides(night, past.rows))
   io.with_stdout(add => add(sides)) catch e { fail Failure.broke("the output is incomplete: {e}") }
 }
 

@@ -192,6 +192,8 @@ test "a friend or a role that the scores never mention gets a warning" with scen
     expect result.stderr.lines() == [
       "fair-sides: no past scores for bo, so those ratings are a guess",
       "fair-sides: no past scores for Tank, so those ratings are a guess",
+      uncounted("name", "Bo", 3, "bo").trim(),
+      uncounted("role", "tank", 2, "Tank").trim(),
     ]
   })
 }
@@ -215,6 +217,14 @@ test "games under a near miss get one warning, and still aren't counted" with sc
         + "Rating gap: 24\nOld draft's gap: 24\n",
       stderr: uncounted("role", "Tank", 3, "tank"),
     }
+  })
+}
+
+test "a spelling that's alike two friends gets one warning, which names both" with scenarios {
+  with_tool(() => {
+    write_file("tanks.csv", "name,role,score\nAydin,tank,1\nAydın,tank,2\nAYDIN,tank,3\n")
+    result = run_night(`{"roles": {"tank": 1}, "friends": [{"name": "Aydin"}, {"name": "Aydın"}]}`)
+    expect result.stderr == uncounted("name", "AYDIN", 4, `Aydin" or "Aydın`)
   })
 }
 

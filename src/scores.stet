@@ -1,6 +1,6 @@
 // Reads past scores, which are a CSV file with a row for each friend in each game.
 import csv
-import ./names
+import ./names { are_alike, near_misses, spelled_out }
 import ./night { Night }
 
 // A game's own units, where more is better.
@@ -9,10 +9,87 @@ pub type Points = F64 where it.is_finite(), "has to be a finite number"
 pub data Score { name: Text, role: Text, score: Points }
 Score is csv.Csv
 
-pub fn read(text: Str) -> List<Score> {
+// The scores, and the line of the file on which each one starts.
+pub data Sheet { rows: List<Score>, lines: List<Size> } where rows.size == lines.size
+
+pub fn read(text: Str) -> Sheet {
   // `trim_cells` tidies the header too, but only knows spaces and tabs.
   rows = csv.decode<Score>(text, ',', csv.RecordOptions { trim_cells: true })
-  rows.map(row => Score { ..row, name: names.trim(row.name), role: names.trim(row.role) })
+  Sheet {
+    rows: rows.map(row => Score { ..row, name: names.trim(row.name), role: names.trim(row.role) }),
+    lines: row_lines(text),
+  }
+}
+
+// `csv.decode` gives no line numbers. This skips the rows that it does, whose cells are all empty.
+fn row_lines(text: Str) -> List<Size> {
+  var reader = csv.named_reader(text, ','), lines = List<Size>()
+  while reader.next() {
+    if reader.row.any(cell => not cell.is_empty()) { lines.push(reader.line) }
+  }
+
+  lines
+}
+
+pub type Column = name | role
+
+// Games that don't count for tonight's spelling of a name or a role, though theirs is alike it.
+pub data Uncounted { column: Column, written: Text, line: Size, meant: List<Text> }
+
+pub Uncounted is Shown {
+  fn text(self) -> LogLine {
+    var words: LogLine =
+      "the scores have the {@column} {spelled_out(@written)}, first on line {@line}"
+    for at, name in @meant {
+      words.add(if at == 0 { ", and those games aren't counted for " } else { " or " })
+      words.add(spelled_out(name))
+    }
+
+    words
+  }
+}
+
+spec fn lists(found: [Uncounted], column: Column, written: Text, meant: Text) -> Bool {
+  any each in found {
+    each.column == column and each.written == written and each.meant.has(meant)
+  }
+}
+
+pub fn uncounted(night: Night, sheet: Sheet) -> List<Uncounted> {
+  // No near miss of a friend or a role is left out.
+  claim every row in sheet.rows {
+    every friend in night.friends {
+      if are_alike(row.name, friend.name) { lists(result, :name, row.name, friend.name) }
+    }
+  }
+
+  claim every row in sheet.rows {
+    every role in night.roles {
+      if are_alike(row.role, role.name) { lists(result, :role, row.role, role.name) }
+    }
+  }
+
+  sheet.uncounted_in(
+    :name,
+    sheet.rows.map(row => row.name),
+    night.friends.map(friend => friend.name),
+  ) + sheet.uncounted_in(:role, sheet.rows.map(row => row.role), night.roles.map(role => role.name))
+}
+
+fn Sheet.uncounted_in(self, column: Column, cells: [Text], known: [Text]) -> List<Uncounted> {
+  require cells.size == @lines.size
+  claim every cell in cells {
+    every name in known {
+      if are_alike(cell, name) { lists(result, column, cell, name) }
+    }
+  }
+
+  near_misses(cells, known).map(miss => Uncounted {
+    column,
+    written: miss.written,
+    line: @lines[miss.at],
+    meant: miss.meant,
+  })
 }
 
 // Tonight's friends and roles that no score mentions, because they're new or spelled another way.
@@ -23,9 +100,9 @@ pub fn never_scored(night: Night, past: [Score]) -> List<Text> {
 }
 
 test "columns are found by name, and others are skipped" {
-  expect read("date,role,name,score\n2027-01-05,tank, Ann ,-1.5\n")
+  expect read("date,role,name,score\n2027-01-05,tank, Ann ,-1.5\n").rows
     == [Score { name: "Ann", role: "tank", score: -1.5 }]
-  expect read("name,role,score\n").is_empty()
+  expect read("name,role,score\n").rows.is_empty()
 }
 
 test "a score that can't be ranked is refused, with its line" {
