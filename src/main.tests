@@ -162,6 +162,40 @@ test "a night with no lineup exits with 1, and prints no sides" with scenarios {
   })
 }
 
+// A night of tanks, in which everyone has the same score.
+fn run_party_night(seats: Int, names: [Text], together: [List<Text>]) -> CommandResult {
+  write_file("tanks.csv", "name,role,score\n" + names.map(name => "{name},tank,1\n").join(""))
+  friends = names.map(name => "\{\"name\": \"{name}\"}").join(", ")
+  run_night(
+    "\{\"roles\": \{\"tank\": {seats}}, \"friends\": [{friends}], \"together\": {json.encode(together)}}"
+  )
+}
+
+const guests: List<Text> = ["Ann", "Bo", "Cy", "Di", "Ed", "Flo", "Gus", "Hal", "Ivy", "Jo"]
+
+test "a party that's larger than a side is told why it sits out" with scenarios {
+  with_tool(() => {
+    expect run_party_night(2, guests[..7], [["Ann", "Bo"], ["Bo", "Cy"]]) == CommandResult {
+      stdout: "Red, rated 100\n  tank  Di  50\n  tank  Ed  50\n\n"
+        + "Blue, rated 100\n  tank  Flo  50\n  tank  Gus  50\n\n"
+        + "Sitting out\n  Ann\n  Bo\n  Cy\n\n"
+        + "Rating gap: 0\nOld draft's gap: 0 (not legal: it parts Ann and Bo)\n",
+      stderr: "fair-sides: \"Ann\", \"Bo\" and \"Cy\" sit out, because they asked to stay together "
+        + "and a side has only 2 seats\n",
+    }
+  })
+}
+
+test "a party that can neither play nor sit out is named" with scenarios {
+  with_tool(() => {
+    expect run_party_night(2, guests[..4], [["Ann", "Bo"], ["Bo", "Cy"]]) == CommandResult {
+      exit_code: 1,
+      stderr: "fair-sides: no lineup: \"Ann\", \"Bo\" and \"Cy\" asked to stay together, "
+        + "and they outnumber both a side (2) and those who sit out (0)\n",
+    }
+  })
+}
+
 test "bad input exits with 2, and names its file" with scenarios {
   with_tool(() => {
     expect run_command("x scores.csv")
