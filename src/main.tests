@@ -196,6 +196,41 @@ test "a party that can neither play nor sit out is named" with scenarios {
   })
 }
 
+// Whether a friend can reach more friends than a side holds, by following the requests.
+fn is_in_large_party(name: Text, seats: Int, together: [List<Text>]) -> Bool {
+  var party = Set.of([name])
+  for _ in together {
+    for names in together {
+      if names.any(each => party.has(each)) { party.extend(names) }
+    }
+  }
+
+  party.size > seats
+}
+
+test "just the friends in parties that are too large are named" (seed: u64) with scenarios {
+  var rng = random.new(seed)
+  seats = 1 + rng.below(3)
+  names = guests[..2 * seats + rng.below(11 - 2 * seats)]
+  var together = List<List<Text>>()
+  for _ in 0..rng.below(7) {
+    together.push([names[rng.below(names.size)], names[rng.below(names.size)]])
+  }
+
+  too_many = names.filter(name => is_in_large_party(name, seats, together))
+  with_tool(() => {
+    result = run_party_night(seats, names, together)
+    is_bench_too_small = too_many.size > names.size - 2 * seats
+    if is_bench_too_small { expect result.exit_code == 1 }
+    expect result.stderr.contains("sit out, because")
+      == (result.exit_code == 0 and not too_many.is_empty())
+    for name in names {
+      is_named = too_many.has(name) and (result.exit_code == 0 or is_bench_too_small)
+      expect result.stderr.count(name) == Int(is_named)
+    }
+  })
+}
+
 test "bad input exits with 2, and names its file" with scenarios {
   with_tool(() => {
     expect run_command("x scores.csv")

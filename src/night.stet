@@ -33,3 +33,8 @@ pub fn Night.side_size(self) -> Int { @roles.sum(role => role.seats) }
 
 // How many friends have to sit out. This is negative if too few have come.
 pub fn Night.spare_friends(self) -> Int { @friends.size - 2 * @side_size() }
+
+// These friends asked to stay together, and no side has room for them all.
+pub spec fn Night.is_too_large(self, party: Int) -> Bool {
+  @friends.count(friend => friend.party == party) > @side_size()
+}

@@ -105,6 +105,14 @@ fn why_no_lineup(night: Night) -> NoLineup {
   claim result is :too_few_friends(_, _)
     or night.friends.size >= 2 * night.roles.sum(role => role.seats)
 
+  // They're only blamed as a whole if each party fits on a side or on the bench.
+  claim if result is :wishes_conflict {
+    every friend in night.friends {
+      not night.is_too_large(friend.party)
+        or night.friends.count(other => other.party == friend.party) <= night.spare_friends()
+    }
+  }
+
   if night.spare_friends() < 0 {
     return :too_few_friends(2 * night.side_size(), night.friends.size)
   }
