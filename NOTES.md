@@ -1,8 +1,9 @@
 # Notes
 
 ## Open questions
-- **Should a party that's larger than a side be an error?** It always sits out, with no reason
-  given, or there's no lineup if it doesn't fit on the bench.
+- **Should two large parties be named if each fits on the bench, but not both?** Taken as yes, since
+  one of them has to change its wish. So when there's no room for them all, every party that's larger
+  than a side is named.
 
 ## Rules that must always hold
 1. I play exactly once, or I'm named as sitting out.
@@ -14,6 +15,7 @@
 7. We're only told that there's no lineup when there really is none.
 8. Two friends are never printed under the same name.
 9. If my name or role is spelled two ways that are alike, I'm told.
+10. If we sit out because our party is larger than a side, we're told so.
 
 ## Other rules
 - Whoever makes the gap narrowest sits out, so the same friend can sit out twice running.
@@ -37,6 +39,9 @@
   which its first row starts. Names are only compared with names, and roles with roles.
 - Requests to stay together that share a friend are merged: Ann with Bo and Bo with Cy puts all three
   together.
+- If there's a lineup, each party that's larger than a side gets its own warning, which names them all.
+- When there's no lineup, the reason is the first of these that applies: too few friends, too few for
+  a role, parties too large for both a side and the bench, or the wishes as a whole.
 - Swapping colors doesn't make last night's teams new, and sitting out together isn't being teammates.
 - If lineups are equally good by every rule, the same files always give the same one.
 - If the old script ends Python itself, as with `sys.exit`, the command panics and exits with 101.

@@ -11,6 +11,7 @@ import system
 import ./legacy { OldScript }
 import ./night { Night }
 import ./outcome { Outcome }
+import ./parties { Party }
 import ./report
 import ./scores { Score, Sheet }
 import ./tonight
@@ -86,6 +87,13 @@ fn pick_sides(night: Night, past: [Score]) -> Outcome {
   outcome.decide(night, ratings, old_places) catch e { fail Failure.no_lineup("no lineup: {e}") }
 }
 
+fn explain_sitting_out(party: Party, side_size: Int) {
+  seats = system.unquoted_line(side_size.with_noun("seat", "seats"))
+  Log.line(
+    "fair-sides: {party} sit out, because they asked to stay together and a side has only {seats}"
+  )
+}
+
 fn run(options: Options) {
   // It prints the report on the night in tonight's file, and nothing else.
   claim if succeeds {
@@ -112,6 +120,7 @@ fn run(options: Options) {
   for games in scores.uncounted(night, past) { Log.line("fair-sides: {games}") }
 
   sides = report.text(pick_sides(night, past.rows))
+  for party in parties.too_large(night) { explain_sitting_out(party, night.side_size()) }
   io.with_stdout(add => add(sides)) catch e { fail Failure.broke("the output is incomplete: {e}") }
 }
 

@@ -196,6 +196,27 @@ test "a party that can neither play nor sit out is named" with scenarios {
   })
 }
 
+test "two parties that are too large each get a warning, or share the blame" with scenarios {
+  with_tool(() => {
+    together: List<List<Text>> = [["Ann", "Bo"], ["Cy", "Di"]]
+    reason = "sit out, because they asked to stay together and a side has only 1 seat\n"
+    expect run_party_night(1, guests[..6], together).stderr
+      == "fair-sides: \"Ann\" and \"Bo\" {reason}fair-sides: \"Cy\" and \"Di\" {reason}"
+    expect run_party_night(1, guests[..5], together).stderr
+      == "fair-sides: no lineup: \"Ann\" and \"Bo\" asked to stay together, as did \"Cy\" and \"Di\", "
+        + "and they outnumber both a side (1) and those who sit out (3)\n"
+  })
+}
+
+test "a party is named in full, however long its names are" with scenarios {
+  names = List.filled_by(16, id => "{id}".pad_start(200, 'x'))
+  with_tool(() => {
+    party = names[..each(14, 16)]
+    result = run_party_night(1, names, [copy party])
+    expect party.all(name => result.stderr.contains(name))
+  })
+}
+
 // Whether a friend can reach more friends than a side holds, by following the requests.
 fn is_in_large_party(name: Text, seats: Int, together: [List<Text>]) -> Bool {
   var party = Set.of([name])

@@ -2,6 +2,7 @@
 import ./balance { Cost, Ratings, gap, is_rematch, rates_everyone, repeats }
 import ./lineup { Fault, Place, find_fault, has_known_roles, is_legal }
 import ./night { Night }
+import ./parties { Party }
 import ./search
 
 pub type Outcome {
@@ -24,6 +25,7 @@ pub type Outcome {
 pub type NoLineup =
   | too_few_friends(needed: Int, present: Int)
   | too_few_willing(role: Text, needed: Int, willing: Int)
+  | parties_too_large(List<Party>, side_size: Int, bench_size: Int)
   | wishes_conflict
 
 pub NoLineup is Shown {
@@ -33,6 +35,17 @@ pub NoLineup is Shown {
         "the roles need {needed} friends, but there are {present}"
       :too_few_willing(role, needed, willing) =>
         "{needed} friends have to play {role}, but {willing} will"
+      :parties_too_large(large, side_size, bench_size) => {
+        var words: LogLine = ""
+        for at, party in large {
+          words.add(if at == 0 { "{party} asked to stay together, " } else { "as did {party}, " })
+        }
+
+        words.add(
+          "and they outnumber both a side ({side_size}) and those who sit out ({bench_size})"
+        )
+        words
+      }
       :wishes_conflict =>
         "the roles can't be covered with these refusals and requests to stay together"
     }
@@ -105,7 +118,18 @@ fn why_no_lineup(night: Night) -> NoLineup {
   claim result is :too_few_friends(_, _)
     or night.friends.size >= 2 * night.roles.sum(role => role.seats)
 
-  // They're only blamed as a whole if each party fits on a side or on the bench.
+  // Parties are only blamed if there's no room for them, and each role has enough who'll play it.
+  claim if result is :parties_too_large(large, side_size, bench_size) {
+    large == parties.too_large(night)
+      and side_size == night.roles.sum(role => role.seats)
+      and bench_size == night.friends.size - 2 * side_size
+      and large.sum(party => party.names.size) > bench_size
+      and every id, role in night.roles {
+        night.friends.count(friend => not friend.refused.has(id)) >= 2 * role.seats
+      }
+  }
+
+  // The wishes are only blamed as a whole if each party fits on a side or on the bench.
   claim if result is :wishes_conflict {
     every friend in night.friends {
       not night.is_too_large(friend.party)
@@ -120,6 +144,12 @@ fn why_no_lineup(night: Night) -> NoLineup {
   for id, role in night.roles {
     willing = night.friends.count(friend => not friend.refused.has(id))
     if willing < 2 * role.seats { return :too_few_willing(role.name, 2 * role.seats, willing) }
+  }
+
+  // Every party that's too large for a side has to sit out, so they share the bench.
+  large = parties.too_large(night)
+  if large.sum(party => party.names.size) > night.spare_friends() {
+    return :parties_too_large(large, night.side_size(), night.spare_friends())
   }
 
   :wishes_conflict

@@ -36,5 +36,32 @@ test "a night with no lineup says why" {
   expect decide(unwilling, ratings, alternating) fails NoLineup.too_few_willing("any", 4, 3)
 
   for id in 0..3 { clique.friends[id].party = 0 }
-  expect decide(clique, ratings, alternating) fails NoLineup.wishes_conflict
+  expect decide(clique, ratings, alternating) fails NoLineup.parties_too_large(
+    [Party { id: 0, names: ["0", "1", "2"] }],
+    2,
+    0,
+  )
+}
+
+test "too few friends, or too few for a role, is said before a party that's too large" {
+  var clique = duos
+  for edit friend in clique.friends { friend.party = 0 }
+  clique.friends[2].refused = [0]
+  expect decide(clique, ratings, alternating) fails NoLineup.too_few_willing("any", 4, 3)
+
+  clique.roles[0].seats = 3
+  expect decide(clique, ratings, alternating) fails NoLineup.too_few_friends(6, 4)
+}
+
+test "parties that each fit on a side aren't called too large" {
+  pairs = Night {
+    roles: [Role { name: "any", seats: 3 }],
+    friends: List.filled_by(6, id => Friend { name: "{id}", party: id / 2 }),
+  }
+
+  expect decide(
+    pairs,
+    List.filled(6, [50]),
+    List.filled(6, Place.sits_out),
+  ) fails NoLineup.wishes_conflict
 }

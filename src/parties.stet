@@ -1,5 +1,6 @@
 // Merges requests to stay together. If Ann asks for Bo and Bo asks for Cy, they're one party.
-import ./night { FriendId, max_friends }
+// Also finds the parties that are too large to play.
+import ./night { FriendId, Night, max_friends }
 
 // Returns each friend's party, which is named after one of its members.
 pub fn merge(friend_count: Size, pairs: [(FriendId, FriendId)]) -> List<FriendId> {
@@ -33,6 +34,50 @@ pub spec fn keeps_whole(groups: [Int], parties: [FriendId]) -> Bool {
       if first == second { groups.get(a) == groups.get(b) }
     }
   }
+}
+
+pub data Party { id: FriendId, names: List<Text> }
+
+pub Party is Shown {
+  fn text(self) -> LogLine {
+    var words: LogLine = ""
+    for at, name in @names {
+      if at > 0 {
+        words.add(if at == @names.size - 1 { " and " } else { ", " })
+      }
+
+      words.add("{name}")
+    }
+
+    words
+  }
+}
+
+// The parties that outnumber a side, each with all of its members' names.
+pub fn too_large(night: Night) -> List<Party> {
+  claim every party in result {
+    night.is_too_large(party.id)
+      and party.names
+        == night.friends.filter(friend => friend.party == party.id).map(friend => friend.name)
+  }
+
+  claim every id in 0..max_friends {
+    result.count(party => party.id == id) == Int(night.is_too_large(id))
+  }
+
+  var found = List<Party>()
+  for id in 0..max_friends {
+    invariant every each in 0..max_friends {
+      found.count(party => party.id == each) == Int(each < id and night.is_too_large(each))
+    }
+
+    members = night.friends.filter(friend => friend.party == id)
+    if members.size > night.side_size() {
+      found.push(Party { id, names: members.map(friend => friend.name) })
+    }
+  }
+
+  found
 }
 
 test "requests that share a friend make one party, and nobody else joins it" {
