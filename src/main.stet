@@ -11,7 +11,7 @@ import system
 import ./legacy { OldScript }
 import ./night { Night }
 import ./outcome { Outcome }
-import ./parties { Party }
+import ./parties
 import ./report
 import ./scores { Score, Sheet }
 import ./tonight
@@ -87,11 +87,21 @@ fn pick_sides(night: Night, past: [Score]) -> Outcome {
   outcome.decide(night, ratings, old_places) catch e { fail Failure.no_lineup("no lineup: {e}") }
 }
 
-fn explain_sitting_out(party: Party, side_size: Int) {
-  seats = system.unquoted_line(side_size.with_noun("seat", "seats"))
-  Log.line(
-    "fair-sides: {party} sit out, because they asked to stay together and a side has only {seats}"
-  )
+fn warn_of_near_misses(night: Night, past: Sheet) {
+  claim Log.line.calls.size == scores.uncounted(night, past).size
+
+  for games in scores.uncounted(night, past) { Log.line("fair-sides: {games}") }
+}
+
+fn warn_of_large_parties(night: Night) {
+  claim Log.line.calls.size == parties.too_large(night).size
+
+  seats = system.unquoted_line(night.side_size().with_noun("seat", "seats"))
+  for party in parties.too_large(night) {
+    Log.line(
+      "fair-sides: {party} sit out, because they asked to stay together and a side has only {seats}"
+    )
+  }
 }
 
 fn run(options: Options) {
@@ -101,6 +111,19 @@ fn run(options: Options) {
       file == options.tonight and any pick_sides(asked, _) returned picked {
         asked == night and io.printed() == report.text(picked).bytes
       }
+    }
+  }
+
+  // That night's near misses and large parties have had their warnings.
+  claim if succeeds {
+    any read_night(file) returned night {
+      file == options.tonight
+        and (any warn_of_large_parties(asked) returned _ { asked == night })
+        and any read_scores(scores_file) returned sheet {
+          scores_file == options.scores and any warn_of_near_misses(asked, given) returned _ {
+            asked == night and identical(given, sheet)
+          }
+        }
     }
   }
 
@@ -117,10 +140,9 @@ fn run(options: Options) {
     Log.line("fair-sides: no past scores for {name}, so those ratings are a guess")
   }
 
-  for games in scores.uncounted(night, past) { Log.line("fair-sides: {games}") }
-
+  warn_of_near_misses(night, past)
   sides = report.text(pick_sides(night, past.rows))
-  for party in parties.too_large(night) { explain_sitting_out(party, night.side_size()) }
+  warn_of_large_parties(night)  // They only sit out if there's a lineup.
   io.with_stdout(add => add(sides)) catch e { fail Failure.broke("the output is incomplete: {e}") }
 }
 

@@ -1,7 +1,9 @@
 // Tonight's lineup beside the old draft, or the reason that there's no lineup.
+part proofs/outcome
+
 import ./balance { Cost, Ratings, gap, is_rematch, rates_everyone, repeats }
 import ./lineup { Fault, Place, find_fault, has_known_roles, is_legal }
-import ./night { Night }
+import ./night { FriendId, Night, RoleId, Side }
 import ./parties { Party }
 import ./search
 
@@ -21,6 +23,17 @@ pub type Outcome {
   claim @cost.repeats == repeats(@night, @places)
   // Whatever the old script drafted, it's never both legal and more even.
   claim if is_legal(@night, @old_places) { @cost.gap <= @old_cost.gap }
+
+// Those who are told that they sit out, because their party is too large, really do.
+pub proof fn large_parties_sit_out(night: Night, places: [Place], id: FriendId) {
+  require is_legal(night, places), id < night.friends.size
+  claim if night.is_too_large(night.friends[id].party) { places[id] == :sits_out }
+
+  if places[id] is :plays(side, _) {
+    side_is_full(night, places, side, night.roles.size)
+    party_is_within_side(night, places, id, side, places.size)
+  }
+}
 
 pub type NoLineup =
   | too_few_friends(needed: Int, present: Int)
