@@ -115,6 +115,20 @@ test "a near miss of a friend's name doesn't bring back last night's teams" with
   })
 }
 
+test "Zoe and Zoë are two friends, and last night's Anne isn't Ann" with scenarios {
+  with_tool(() => {
+    write_file("tanks.csv", "name,role,score\nAnn,tank,1\nZoe,tank,1\nZoë,tank,9\n")
+    result = run_night(`
+      {"roles": {"tank": 1}, "last_night": {"red": ["Anne"], "blue": ["Zoe"]},
+       "friends": [{"name": "Ann"}, {"name": "Zoe"}, {"name": "Zoë"}]}
+      `)
+    expect result == CommandResult {
+      stdout: "Red, rated 42\n  tank  Ann  42\n\nBlue, rated 42\n  tank  Zoe  42\n\nSitting out\n  Zoë\n\n"
+        + "Rating gap: 0\nOld draft's gap: 25\nPairs of teammates repeated from last night: 0\n",
+    }
+  })
+}
+
 test "a direction mark doesn't make a second Ann" with scenarios {
   with_tool(() => {
     result = run_night(`
