@@ -107,7 +107,8 @@ fn Spelling.is_printed_as(self, form: Str) -> Bool { form == @on_a_side or form 
 fn as_seen(text: Str) -> Text {
   var visible = ""
   for c in text.chars {
-    if not is_invisible(c) { visible.push_char(c) }
+    if is_invisible(c) { continue }
+    visible.push_char(if c.is_space() and unicode.char_width(c) == 1 { ' ' } else { c })
   }
 
   unicode.nfc(trim(visible))

@@ -20,6 +20,7 @@ test "spellings that the report could print the same are alike" {
     ("Ann \u{200e}", "Ann"),                 // on a side, where names are padded
     ("A\u{200e}nn", "A\u{fffd}nn"),          // on the bench
     ("A\u{200e}\u{fffd}nn", "A\u{200e}nn"),  // one on a side, and the other on the bench
+    ("Ann Marie", "Ann\u{a0}Marie"),
     ("Zoe\u{308}\u{1}\u{200b}", "Zoë\u{fffd}"),
   )
   expect are_alike(a, b) and are_alike(b, a)
