@@ -29,10 +29,7 @@ pub proof fn large_parties_sit_out(night: Night, places: [Place], id: FriendId) 
   require is_legal(night, places), id < night.friends.size
   claim if night.is_too_large(night.friends[id].party) { places[id] == :sits_out }
 
-  if places[id] is :plays(side, _) {
-    side_is_full(night, places, side, night.roles.size)
-    party_is_within_side(night, places, id, side, places.size)
-  }
+  if places[id] is :plays(side, _) { side_is_full(night, places, side, night.roles.size) }
 }
 
 pub type NoLineup =

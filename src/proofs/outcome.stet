@@ -21,15 +21,3 @@ proof fn one_more_role(places: [Place], side: Side, role: RoleId) {
   claim in_first_roles(places, side, role + 1)
     == in_first_roles(places, side, role) + places.count(place => place == :plays(side, role))
 }
-
-proof fn party_is_within_side(night: Night, places: [Place], id: FriendId, side: Side, size: Int) {
-  require is_legal(night, places),
-    id < places.size,
-    places[id].side() == side,
-    0 <= size <= places.size
-  decreases size
-  claim night.friends[..size].count(friend => friend.party == night.friends[id].party)
-    <= in_first_roles(places[..size], side, night.roles.size)
-
-  if size > 0 { party_is_within_side(night, places, id, side, size - 1) }
-}
