@@ -1,12 +1,11 @@
 # Notes
 
 ## Open questions
-- **Should two large parties be named if each fits on the bench, but not both?** Taken as yes, since
-  one of them has to change its wish. So when there's no room for them all, every party that's larger
-  than a side is named.
-- **Does "print them the same" cover letters that only look the same,** such as a Latin A and a
-  Cyrillic one? Taken as no, since that depends on the font. It does cover a no-break space for a
-  plain one.
+- **Is a night that's being redone still checked?** Taken as yes, since the season's names follow the
+  rules "in every night". So if it was saved with `cy`, it can't be redone with `Cy` until that's
+  mended in the file.
+- **Can two nights have names that are alike,** such as `Mon` and `mon`, or `Mon` with a space after
+  it? Taken as yes, since only a blank name is ruled out. So just the exact name redoes a night.
 
 ## Rules that must always hold
 1. I play exactly once, or I'm named as sitting out.
@@ -19,25 +18,35 @@
 8. Two friends are never printed under the same name.
 9. If my name or role is spelled two ways that are alike, I'm told.
 10. If we sit out because our party is larger than a side, we're told so.
+11. We take turns: no lineup that's as even, other than a rematch, sits out a larger sum of streaks.
+12. Saving never loses or changes an earlier night, even if the run is killed partway.
+13. Redoing a night counts it once, and with the same files prints the same lineup.
 
 ## Other rules
-- Whoever makes the gap narrowest sits out, so the same friend can sit out twice running.
-- A friend may get any role that they haven't refused, even their weakest.
+- Whoever makes the gap narrowest sits out, so even with a season, the same friend can sit out twice
+  running.
+- A friend may get any role that they haven't refused, even their weakest, whatever they like.
+- An empty `likes` lists no favorite, and an empty season is still a season.
 - Sitting out together is staying together.
 - Only the exact spelling of a name or a role counts for it. Spaces of any kind around a name or a
   role in the scores are dropped, as the old script drops them.
 - Spellings differ only in case if they do by Unicode's rules (Weiß and WEISS) or by Turkish ones
   (Işık and IŞIK). Invisible marks include the joiners, selectors and tags inside an emoji.
+- Letters that only look the same, such as a Latin A and a Cyrillic one, aren't alike. A no-break
+  space is alike a plain one.
 - A message about a near miss also says how a name was typed, as in `Ann<U+200E>`, if that can't be seen.
 - The command refuses some scores that the old script lets by, and gives the line: a row with too few
   or too many cells, a stray quote, a line that ends in just CR, or a no-break space beside a number.
-- A misspelled field, refused role or name in `together` is an error, since ignoring it would break
-  a wish. So is a friend who is listed twice, or who came tonight and is on both of last night's sides.
+- A misspelled field, refused or liked role, or name in `together` is an error, since ignoring it would
+  break a wish. So is a friend who is listed twice, or who came tonight and is on both sides in
+  `last_night`.
+- In a season, nobody can be twice in one night, even in one list, and even if they haven't come
+  tonight. A night's name can't be blank there either.
 - No name in tonight's file can be blank, or have a space at either end.
 - If several names in last night's sides are alike friends', the error is about the first, red before
-  blue.
-- Last night's sides and the scores may name friends who haven't come. Their scores still count
-  toward the percentiles.
+  blue. In a season, it's about the oldest such night, and `out` comes last.
+- Last night's sides, the season and the scores may name friends who haven't come. Their scores still
+  count toward the percentiles.
 - A friend or a role that the scores never mention gets a warning on standard error.
 - Names are only compared with names, and roles with roles. A spelling in the scores that's alike two
   of tonight's gets one warning, which gives both.
@@ -45,7 +54,13 @@
   together.
 - When there's no lineup, the reason is the first of these that applies: too few friends, too few for
   a role, parties too large for both a side and the bench, or the wishes as a whole.
+- If the parties that are larger than a side don't all fit on the bench, every one of them is named.
 - Swapping colors doesn't make last night's teams new, and sitting out together isn't being teammates.
+  Only those who have come tonight count toward last night's teams.
+- A night is saved before its lineup is printed, so it stays saved if the output is lost.
+- Saving lays the whole season out again, with a night on each line.
+- If another run saves to the season while this one is picking, this one picks again from the new file.
+- A season that's there but can't be read is bad input, even with `--save`.
 - If lineups are equally good by every rule, the same files always give the same one.
 - If the old script ends Python itself, as with `sys.exit`, the command panics and exits with 101.
 - With too few friends for the roles, there's no lineup. The sides don't shrink to fit.
