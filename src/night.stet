@@ -22,6 +22,7 @@ pub data Role { name: Text, seats: Seats }
 pub data Friend {
   name: Text,
   refused: List<RoleId> = [],
+  liked: List<RoleId> = [],
   party: FriendId,          // Friends who asked to stay together have the same party.
   last_side: Side? = none,  // This is none if they didn't play last night.
 }

@@ -14,7 +14,7 @@ data File is Json {
   last_night: LastNight = LastNight { red: [], blue: [] },
 }
 
-data Entry is Json { name: Name, refuses: List<Mention> = [] }
+data Entry is Json { name: Name, refuses: List<Mention> = [], likes: List<Mention> = [] }
 
 // These may name friends who haven't come tonight.
 data LastNight is Json { red: List<Name>, blue: List<Name> }
@@ -25,6 +25,8 @@ pub type Problem =
   | too_many_friends(Int)
   | listed_twice(Text)
   | unknown_role(friend: Text, role: Text)
+  | unknown_favorite(friend: Text, role: Text)
+  | refused_favorite(friend: Text, role: Text)
   | unknown_friend(Text)
   | on_both_sides(Text)
   | friends_alike(Text, Text)
@@ -39,6 +41,8 @@ pub Problem is Shown {
       :too_many_friends(count) => "there are {count} friends, and the most is {max_friends}"
       :listed_twice(name) => "{name} is listed twice"
       :unknown_role(friend, role) => "{friend} refuses {role}, which isn't one of the roles"
+      :unknown_favorite(friend, role) => "{friend} likes {role}, which isn't one of the roles"
+      :refused_favorite(friend, role) => "{friend} both likes and refuses {role}"
       :unknown_friend(name) => "{name} is in \"together\", but isn't one of tonight's friends"
       :on_both_sides(name) => "{name} is on both of last night's sides"
       :friends_alike(a, b) =>
@@ -58,6 +62,9 @@ spec fn File.is_valid(self) -> Bool {
     and @friends.size <= max_friends
     and (every id, entry in @friends { @friends.find_where(each => each.name == entry.name) == id })
     and (every entry in @friends { entry.refuses.all(name => @has_role(name)) })
+    and (every entry in @friends {
+      entry.likes.all(name => @has_role(name) and not entry.refuses.has(name))
+    })
     and (every names in @together { names.all(name => @has_friend(name)) })
     and (every entry in @friends {
       not (@last_night.red.has(entry.name) and @last_night.blue.has(entry.name))
@@ -84,7 +91,8 @@ spec fn File.has_friend(self, name: Str) -> Bool {
   any entry in @friends { entry.name == name }
 }
 
-// The night has the file's roles and friends, in its order, and their sides from last night.
+// The night has the file's roles and friends, in its order, with their likes and their sides from
+// last night.
 spec fn File.lists(self, night: Night) -> Bool {
   night.roles.size == @roles.size
     and night.friends.size == @friends.size
@@ -93,6 +101,7 @@ spec fn File.lists(self, night: Night) -> Bool {
     })
     and (every id, entry in @friends {
       night.friends[id].name == entry.name
+        and entry.is_liking(night.friends[id].liked, night.roles)
         and (night.friends[id].last_side == :red) == @last_night.red.has(entry.name)
         and (night.friends[id].last_side == :blue) == @last_night.blue.has(entry.name)
     })
@@ -170,6 +179,7 @@ fn night_of(file: File) -> Night {
     friends.push(Friend {
       name: entry.name,
       refused: entry.refused_roles(roles),
+      liked: entry.liked_roles(roles),
       party: party_of[id],
       last_side: file.last_night.side_of(entry.name),
     })
@@ -233,6 +243,22 @@ fn Entry.refused_roles(self, roles: [Role]) -> List<RoleId> {
   }
 
   refused
+}
+
+fn Entry.liked_roles(self, roles: [Role]) -> List<RoleId> {
+  require roles.size <= max_side_size
+  claim succeeds
+    == @likes.all(name => roles.any(role => role.name == name) and not @refuses.has(name))
+  claim if succeeds { @is_liking(result, roles) }
+
+  var liked = List<RoleId>()
+  for name in @likes {
+    id = roles.find_where(role => role.name == name) else fail Problem.unknown_favorite(@name, name)
+    if @refuses.has(name) { fail Problem.refused_favorite(@name, name) }
+    liked.push(id)
+  }
+
+  liked
 }
 
 fn LastNight.side_of(self, name: Name) -> Side? {

@@ -45,6 +45,23 @@ test "a misspelled wish is refused, and not ignored" {
   expect read_with("together", "togther") fails json.Error { .. }
 }
 
+test "a friend may like any roles that they haven't refused" {
+  night = read_with(`"name": "Bo"`, `"name": "Bo", "likes": ["damage", "tank", "damage"]`)
+  expect night.friends.map(friend => friend.liked) == [[], [1, 0, 1], [], []]
+  expect read_with(`"name": "Bo"`, `"name": "Bo", "likes": []`) == read(whole_file)
+}
+
+test "liking a role that's unknown, or that the same friend refuses, is an error" {
+  expect read_with(
+    `"refuses"`,
+    `"likes": ["tank", "Tank"], "refuses"`,
+  ) fails Problem.unknown_favorite("Ann", "Tank")
+  expect read_with(
+    `"refuses"`,
+    `"likes": ["tank", "damage"], "refuses"`,
+  ) fails Problem.refused_favorite("Ann", "damage")
+}
+
 test "a name means one friend, or one role" {
   expect read_with(`"name": "Cy"`, `"name": "Bo"`) fails Problem.listed_twice("Bo")
   expect read_with(`"name": "Cy"`, each(`"name": ""`, `"name": "Cy "`)) fails json.Error { .. }

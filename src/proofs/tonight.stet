@@ -10,6 +10,11 @@ spec fn Entry.is_refusing(self, refused: [RoleId], roles: [Role]) -> Bool {
     and every at, id in refused { id < roles.size and roles[id].name == @refuses[at] }
 }
 
+spec fn Entry.is_liking(self, liked: [RoleId], roles: [Role]) -> Bool {
+  liked.size == @likes.size
+    and every at, id in liked { id < roles.size and roles[id].name == @likes[at] }
+}
+
 spec fn File.describes(self, id: Int, friend: Friend, roles: [Role]) -> Bool {
   @friends.get(id) is some(entry)
     and friend.name == entry.name
