@@ -25,6 +25,7 @@ pub data Friend {
   liked: List<RoleId> = [],
   party: FriendId,          // Friends who asked to stay together have the same party.
   last_side: Side? = none,  // This is none if they didn't play last night.
+  streak: Size = 0,         // The nights that they've played since they last sat out.
 }
 
 pub data Night { roles: List<Role>, friends: List<Friend> }

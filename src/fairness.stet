@@ -1,0 +1,92 @@
+// How lineups are compared when there's a season or a favorite role: even sides still come first,
+// and then turns on the bench and roles that friends like.
+import ./balance { Ratings, gap, is_rematch, rates_everyone, repeats }
+import ./lineup { Place, has_known_roles }
+import ./night { FriendId, Night, RoleId }
+
+// Less is better, and the fields are compared in this order, so two of them are negated.
+pub data Rank { gap: Int, is_rematch: Bool, minus_streaks: Int, minus_favorites: Int, repeats: Int }
+pub Rank is Ordered
+
+// The lineup is at least as good as the rival, by the first rule that tells them apart.
+pub spec fn is_as_fair(night: Night, ratings: Ratings, places: [Place], rival: [Place]) -> Bool {
+  if gap(ratings, places) != gap(ratings, rival) {
+    gap(ratings, places) < gap(ratings, rival)
+  } else if is_rematch(night, places) != is_rematch(night, rival) {
+    is_rematch(night, rival)
+  } else if benched_streaks(night, places) != benched_streaks(night, rival) {
+    benched_streaks(night, places) > benched_streaks(night, rival)
+  } else if favorites(night, ratings, places) != favorites(night, ratings, rival) {
+    favorites(night, ratings, places) > favorites(night, ratings, rival)
+  } else {
+    repeats(night, places) <= repeats(night, rival)
+  }
+}
+
+// The sum of the streaks of those who sit out.
+pub spec fn benched_streaks(night: Night, places: [Place]) -> Int {
+  range_list(0, places.size).sum(id => benched_streak(night, places, id))
+}
+
+pub spec fn benched_streak(night: Night, places: [Place], id: Int) -> Int {
+  if places.get(id) == :sits_out { night.friends.get(id)?.streak else 0 } else { 0 }
+}
+
+pub fn add_benched_streaks(night: Night, places: [Place]) -> Int {
+  require places.size == night.friends.size
+  claim result == benched_streaks(night, places)
+  claim result >= 0
+
+  var sum = 0
+  for id, place in places {
+    if place == :sits_out { sum += night.friends[id].streak }
+  }
+
+  sum
+}
+
+// A friend who lists no favorites likes the roles that they're best at, of those that they'll play.
+pub spec fn likes(night: Night, ratings: Ratings, id: Int, role: Int) -> Bool {
+  (some(friend), some(row)) = (night.friends.get(id), ratings.get(id)) else return false
+  if not friend.liked.is_empty() { return friend.liked.any(each => each == role) }
+  row.get(role) is some(rating)
+    and friend.refused.all(each => each != role)
+    and every other, other_rating in row {
+      other_rating <= rating or friend.refused.any(each => each == other)
+    }
+}
+
+pub fn is_favorite(night: Night, ratings: Ratings, id: FriendId, role: RoleId) -> Bool {
+  proved require rates_everyone(night, ratings)
+  proved require id < night.friends.size and role < night.roles.size
+  claim result == likes(night, ratings, id, role)
+
+  friend = night.friends[id]
+  if not friend.liked.is_empty() { return friend.liked.has(role) }
+  for other, rating in ratings[id] {
+    if rating > ratings[id][role] and not friend.refused.has(other) { return false }
+  }
+
+  not friend.refused.has(role)
+}
+
+// The number of players who have a favorite role.
+pub spec fn favorites(night: Night, ratings: Ratings, places: [Place]) -> Int {
+  range_list(0, places.size).count(id => plays_favorite(night, ratings, places, id))
+}
+
+pub spec fn plays_favorite(night: Night, ratings: Ratings, places: [Place], id: Int) -> Bool {
+  places.get(id) is some(:plays(_, role)) and likes(night, ratings, id, role)
+}
+
+pub fn count_favorites(night: Night, ratings: Ratings, places: [Place]) -> Int {
+  proved require rates_everyone(night, ratings) and has_known_roles(night, places)
+  claim result == favorites(night, ratings, places)
+
+  var count = 0
+  for id, place in places {
+    if place is :plays(_, role) and is_favorite(night, ratings, id, role) { count += 1 }
+  }
+
+  count
+}
