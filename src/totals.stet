@@ -1,0 +1,99 @@
+// The total ratings that one team can have, depending on who plays what. For each total, it keeps
+// just the most players who can have a favorite role.
+import ./balance { Rating, max_rating }
+import ./night { max_side_size }
+
+pub const max_total = max_side_size * max_rating
+pub type Total = Int where 0 <= it <= max_total
+
+pub type Totals { most: [u8?; max_total + 1] }
+
+pub fn Totals.empty() -> Totals {
+  claim every total: Int { result.favorites_at(total) is none }
+
+  Totals { most: [none; max_total + 1] }
+}
+
+// What a team has before anyone is on it.
+pub fn Totals.of_nobody() -> Totals {
+  claim every total: Int {
+    result.favorites_at(total) == if total == 0 { some(0) } else { none }
+  }
+
+  var totals = Totals.empty()
+  totals.most[0] = 0
+  totals
+}
+
+// Returns none if the team can't have this total.
+pub fn Totals.favorites_at(self, total: Int) -> Int? {
+  if 0 <= total <= max_total and @most[total] is some(count) { Int(count) } else { none }
+}
+
+// The team can have this total, with at least this many in a favorite role.
+pub spec fn Totals.reaches(self, total: Int, favorites: Int) -> Bool {
+  @favorites_at(total) is some(most) and favorites <= most
+}
+
+// No entry is more than this many players could make, so there's room to add another's.
+pub spec fn Totals.is_within(self, players: Int) -> Bool {
+  every total: Total {
+    if @favorites_at(total) is some(most) { total <= players * max_rating and most <= players }
+  }
+}
+
+// Adds the totals that a smaller team has once one more player joins it.
+pub fn Totals.add_joined(edit self, smaller: Totals, rating: Rating, is_favorite: Bool) {
+  proved require smaller.is_within(max_side_size - 1)
+  claim every total: Int, favorites: Int {
+    @reaches(total, favorites)
+      == ((old self).reaches(total, favorites)
+        or smaller.reaches(total - rating, favorites - Int(is_favorite)))
+  }
+
+  for total in 0..max_total + 1 - rating {
+    count = smaller.most[total] else continue
+    joined = count + u8(is_favorite)
+    if @most[total + rating] is some(most) and most >= joined { continue }
+    @most[total + rating] = joined
+  }
+}
+
+// A total for each side, and how many on both sides can then have a favorite role.
+pub data Meeting { red: Total, blue: Total, favorites: Int }
+
+pub fn Meeting.gap(self) -> Int { (@red - @blue).abs() }
+
+pub spec fn Meeting.is_from(self, red: Totals, blue: Totals) -> Bool {
+  red.favorites_at(@red) is some(a) and blue.favorites_at(@blue) is some(b) and @favorites == a + b
+}
+
+// The meeting has a narrower gap than these two totals, or the same one and no fewer favorites.
+pub spec fn outdoes(meeting: Meeting?, red: Totals, a: Int, blue: Totals, b: Int) -> Bool {
+  (some(x), some(y)) = (red.favorites_at(a), blue.favorites_at(b)) else return true
+  meeting is some(best)
+    and (best.gap() < (a - b).abs() or best.gap() == (a - b).abs() and best.favorites >= x + y)
+}
+
+// Returns the two totals that are closest, and of those, two with the most favorites.
+pub fn closest_meeting(red: Totals, blue: Totals) -> Meeting? {
+  claim if result is some(meeting) { meeting.is_from(red, blue) }
+  claim every a: Total, b: Total { outdoes(result, red, a, blue, b) }
+
+  // Any two that are closest are neighbors in one rising sweep.
+  var best: Meeting? = none, last_red: (Total, u8)? = none, last_blue: (Total, u8)? = none
+  for total in 0..max_total + 1 {
+    if red.most[total] is none and blue.most[total] is none { continue }
+    if red.most[total] is some(count) { last_red = (total, count) }
+    if blue.most[total] is some(count) { last_blue = (total, count) }
+    (some((a, x)), some((b, y))) = (last_red, last_blue) else continue
+    next = Meeting { red: a, blue: b, favorites: Int(x) + y }
+    if best is some(kept) and (kept.gap(), -kept.favorites) <= (next.gap(), -next.favorites) {
+      continue
+    }
+
+    best = next
+  }
+
+  best
+}

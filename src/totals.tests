@@ -1,0 +1,52 @@
+// The totals of one player, who could have any of these ratings, in a favorite role or not.
+fn one_of(options: [(Rating, Bool)]) -> Totals {
+  var totals = Totals.empty()
+  for (rating, is_favorite) in options {
+    totals.add_joined(Totals.of_nobody(), rating, is_favorite)
+  }
+
+  totals
+}
+
+test "each total keeps the most favorites that make it" (
+  first: List<(Rating, Bool)>,
+  second: List<(Rating, Bool)>,
+) {
+  smaller = one_of(first)
+  var totals = Totals.empty(), expected = Map<Int, Int>()
+  for (b, likes_b) in second {
+    totals.add_joined(smaller, b, likes_b)
+    for (a, likes_a) in first {
+      edit most = expected.get_or_insert(a + b, 0)
+      most = max(most, Int(likes_a) + Int(likes_b))
+    }
+  }
+
+  for total in -1..=max_total + 1 { expect totals.favorites_at(total) == expected.get(total) }
+}
+
+test "the closest meeting is as close as any, and then has the most favorites" (
+  red: List<(Rating, Bool)>,
+  blue: List<(Rating, Bool)>,
+) {
+  all = red.flat_map(((a, x)) => blue.map(((b, y)) => ((a - b).abs(), -Int(x) - Int(y))))
+  expect closest_meeting(one_of(red), one_of(blue)).map(best => (best.gap(), -best.favorites))
+    == all.min()
+}
+
+test "a tie on either side of a total goes to the favorite" {
+  is_lower = each(true, false)
+  expect closest_meeting(one_of([(50, false)]), one_of([(40, is_lower), (60, not is_lower)]))
+    == Meeting { red: 50, blue: if is_lower { 40 } else { 60 }, favorites: 1 }
+}
+
+test "eight players can make the largest total" {
+  var totals = Totals.of_nobody()
+  for _ in 0..8 {
+    var larger = Totals.empty()
+    larger.add_joined(totals, 100, true)
+    totals = larger
+  }
+
+  expect closest_meeting(totals, Totals.of_nobody()) == Meeting { red: 800, blue: 0, favorites: 8 }
+}
