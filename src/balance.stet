@@ -94,7 +94,7 @@ pub proof fn rematch_repeats_most(night: Night, places: [Place], rival: [Place])
   claim repeats(night, rival) <= repeats(night, places)
 }
 
-fn count_repeats(night: Night, places: [Place]) -> Int {
+pub fn count_repeats(night: Night, places: [Place]) -> Int {
   require places.size == night.friends.size
   claim result == repeats(night, places)
 

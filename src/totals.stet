@@ -59,20 +59,24 @@ pub fn Totals.add_joined(edit self, smaller: Totals, rating: Rating, is_favorite
   }
 }
 
-// A total for each side, and how many on both sides can then have a favorite role.
-pub data Meeting { red: Total, blue: Total, favorites: Int }
+// One of a team's totals, and the most who can then have a favorite role.
+pub data Entry { total: Total, favorites: u8 }
 
-pub fn Meeting.gap(self) -> Int { (@red - @blue).abs() }
+pub data Meeting { red: Entry, blue: Entry }
+
+pub fn Meeting.gap(self) -> Int { (@red.total - @blue.total).abs() }
+pub fn Meeting.favorites(self) -> Int { Int(@red.favorites) + @blue.favorites }
 
 pub spec fn Meeting.is_from(self, red: Totals, blue: Totals) -> Bool {
-  red.favorites_at(@red) is some(a) and blue.favorites_at(@blue) is some(b) and @favorites == a + b
+  red.favorites_at(@red.total) == Int(@red.favorites)
+    and blue.favorites_at(@blue.total) == Int(@blue.favorites)
 }
 
 // The meeting has a narrower gap than these two totals, or the same one and no fewer favorites.
 pub spec fn outdoes(meeting: Meeting?, red: Totals, a: Int, blue: Totals, b: Int) -> Bool {
   (some(x), some(y)) = (red.favorites_at(a), blue.favorites_at(b)) else return true
   meeting is some(best)
-    and (best.gap() < (a - b).abs() or best.gap() == (a - b).abs() and best.favorites >= x + y)
+    and (best.gap() < (a - b).abs() or best.gap() == (a - b).abs() and best.favorites() >= x + y)
 }
 
 // Returns the two totals that are closest, and of those, two with the most favorites.
@@ -81,14 +85,14 @@ pub fn closest_meeting(red: Totals, blue: Totals) -> Meeting? {
   claim every a: Total, b: Total { outdoes(result, red, a, blue, b) }
 
   // Any two that are closest are neighbors in one rising sweep.
-  var best: Meeting? = none, last_red: (Total, u8)? = none, last_blue: (Total, u8)? = none
+  var best: Meeting? = none, last_red: Entry? = none, last_blue: Entry? = none
   for total in 0..max_total + 1 {
     if red.most[total] is none and blue.most[total] is none { continue }
-    if red.most[total] is some(count) { last_red = (total, count) }
-    if blue.most[total] is some(count) { last_blue = (total, count) }
-    (some((a, x)), some((b, y))) = (last_red, last_blue) else continue
-    next = Meeting { red: a, blue: b, favorites: Int(x) + y }
-    if best is some(kept) and (kept.gap(), -kept.favorites) <= (next.gap(), -next.favorites) {
+    if red.most[total] is some(favorites) { last_red = Entry { total, favorites } }
+    if blue.most[total] is some(favorites) { last_blue = Entry { total, favorites } }
+    (some(a), some(b)) = (last_red, last_blue) else continue
+    next = Meeting { red: a, blue: b }
+    if best is some(kept) and (kept.gap(), -kept.favorites()) <= (next.gap(), -next.favorites()) {
       continue
     }
 

@@ -30,14 +30,17 @@ test "the closest meeting is as close as any, and then has the most favorites" (
   blue: List<(Rating, Bool)>,
 ) {
   all = red.flat_map(((a, x)) => blue.map(((b, y)) => ((a - b).abs(), -Int(x) - Int(y))))
-  expect closest_meeting(one_of(red), one_of(blue)).map(best => (best.gap(), -best.favorites))
+  expect closest_meeting(one_of(red), one_of(blue)).map(best => (best.gap(), -best.favorites()))
     == all.min()
 }
 
 test "a tie on either side of a total goes to the favorite" {
   is_lower = each(true, false)
   expect closest_meeting(one_of([(50, false)]), one_of([(40, is_lower), (60, not is_lower)]))
-    == Meeting { red: 50, blue: if is_lower { 40 } else { 60 }, favorites: 1 }
+    == Meeting {
+      red: Entry { total: 50, favorites: 0 },
+      blue: Entry { total: if is_lower { 40 } else { 60 }, favorites: 1 },
+    }
 }
 
 test "eight players can make the largest total" {
@@ -48,5 +51,6 @@ test "eight players can make the largest total" {
     totals = larger
   }
 
-  expect closest_meeting(totals, Totals.of_nobody()) == Meeting { red: 800, blue: 0, favorites: 8 }
+  expect closest_meeting(totals, Totals.of_nobody())
+    == Meeting { red: Entry { total: 800, favorites: 8 }, blue: Entry { total: 0, favorites: 0 } }
 }

@@ -1,0 +1,84 @@
+import random
+import ./model { all_seats, each_lineup, judge, small_night }
+import ./night { Friend, Role, Side }
+
+// The ticket's five rules, in its order, where less is better. It's none if a party is parted.
+fn model_rank(night: Night, ratings: Ratings, places: [Place]) -> (Int, Bool, Int, Int, Int)? {
+  (gap, pairs, is_same_match) = try judge(night, ratings, places)
+  var streaks = 0, pleased = 0
+  for id, friend in night.friends {
+    :plays(_, role) = places[id] else {
+      streaks += friend.streak
+      continue
+    }
+
+    var top = 0
+    for each, rating in ratings[id] {
+      if not friend.refused.has(each) { top = max(top, rating) }
+    }
+
+    is_pleased = if friend.liked == [] { ratings[id][role] == top } else { friend.liked.has(role) }
+    pleased += Int(is_pleased)
+  }
+
+  (gap, is_same_match, -streaks, -pleased, pairs)
+}
+
+fn expect_fairest(night: Night, ratings: Ratings) {
+  found = fairest_lineup(night, ratings)
+  var places = List.filled(night.friends.size, Place.sits_out)
+  var best: (Int, Bool, Int, Int, Int)? = none, is_listed = false
+  each_lineup(night, all_seats(night), edit places, lineup => {
+    rank = model_rank(night, ratings, lineup) else return
+    if best is none or best is some(least) and rank < least { best = rank }
+    if found is some(chosen) and chosen == lineup { is_listed = true }
+  })
+
+  expect is_listed == (best is not none)
+  chosen = found else return
+  expect model_rank(night, ratings, chosen) == best
+  expect chosen.first_where(place => place != :sits_out) is some(:plays(:red, _))
+}
+
+fn small_season_night(seed: u64) -> (Night, Ratings) {
+  (plain, ratings) = small_night(seed)
+  var night = plain, rng = random.new(~seed)
+  longest = [1, 3, 1000][rng.below(3)]
+  for edit friend in night.friends {
+    friend.streak = rng.below(longest)
+    for role in 0..plain.roles.size {
+      if rng.below(3) == 0 and not friend.refused.has(role) { friend.liked.push(role) }
+    }
+  }
+
+  (night, ratings)
+}
+
+test "the fairest lineup agrees with trying every lineup" (seed: u64) {
+  (night, ratings) = small_season_night(seed)
+  expect_fairest(night, ratings)
+}
+
+test "it agrees on a fixed mix of possible and impossible nights" {
+  for seed in 0..200 {
+    (night, ratings) = small_season_night(u64(seed))
+    expect_fairest(night, ratings)
+  }
+}
+
+test "the longest streak only keeps playing to avoid a wider gap or a rematch" {
+  last_sides: [Side?; 3] = [:red, :blue, none]
+  var night = Night {
+    roles: [Role { name: "any", seats: 1 }],
+    friends: List.filled_by(3, id => Friend { name: "{id}", party: id, streak: id }),
+  }
+
+  first_two: List<Place> = [:plays(:red, 0), :plays(:blue, 0), :sits_out]
+  outer_two: List<Place> = [:plays(:red, 0), :sits_out, :plays(:blue, 0)]
+  expect fairest_lineup(night, [[50], [50], [50]]) == first_two
+  expect fairest_lineup(night, [[50], [51], [50]]) == outer_two
+
+  for id, edit friend in night.friends { friend.last_side = last_sides[id] }
+  expect fairest_lineup(night, [[50], [50], [50]]) == outer_two
+  expect fairest_lineup(night, [[50], [50], [51]]) == first_two
+}
