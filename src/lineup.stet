@@ -55,6 +55,15 @@ pub spec fn parties_stay_together(night: Night, places: [Place]) -> Bool {
   }
 }
 
+// The first-listed friend who plays is on the red side.
+pub spec fn starts_with_red(places: [Place]) -> Bool {
+  every id, place in places {
+    if place is :plays(:blue, _) {
+      any earlier in 0..id { places[earlier] is :plays(:red, _) }
+    }
+  }
+}
+
 pub type Fault =
   | wrong_size
   | miscast(FriendId)

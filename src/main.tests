@@ -429,3 +429,53 @@ test "a reader that goes away ends the tool with 141" with scenarios {
     expect process.wait_for_exit(1m) == 141
   })
 }
+
+test "a favorite role breaks a tie, and the first friend who plays is red" with scenarios {
+  expected = """
+    Red, rated 100
+      tank    Bo   62
+      healer  Ann  38
+
+    Blue, rated 100
+      tank    Di  38
+      healer  Cy  62
+
+    Rating gap: 0
+    Old draft's gap: 62 (not legal: it doesn't cover healer for blue)
+    In a favorite role: 4 of 4
+
+    """
+  with_tool(() => {
+    write_file(
+      "tanks.csv",
+      "name,role,score\nAnn,tank,9\nBo,tank,9\nCy,tank,1\nDi,tank,1\n"
+        + "Ann,healer,1\nBo,healer,1\nCy,healer,9\nDi,healer,9\n",
+    )
+    expect run_night(`
+      {"roles": {"tank": 1, "healer": 1},
+       "friends": [{"name": "Ann", "likes": ["healer"]}, {"name": "Bo"}, {"name": "Cy"},
+         {"name": "Di", "refuses": ["healer"]}]}
+      `)
+      == CommandResult { stdout: expected }
+  })
+}
+
+test "an empty list of likes changes nothing" with scenarios {
+  night = `{"roles": {"tank": 1}, "friends": [{"name": "Ann"}, {"name": "Bo"}, {"name": "Cy"}]}`
+  with_tool(() => {
+    expect run_night(night.replace(`"Bo"`, `"Bo", "likes": []`)) == run_night(night)
+  })
+}
+
+test "a favorite that's unknown or refused exits with 2, and says whose it is" with scenarios {
+  (wishes, message) = each(
+    (`"likes": ["tnak"]`, "Ann likes tnak, which isn't one of the roles"),
+    (`"likes": ["tank"], "refuses": ["tank"]`, "Ann both likes and refuses tank"),
+  )
+  night = `{"roles": {"tank": 1}, "friends": [{"name": "Ann", WISHES}, {"name": "Bo"}]}`
+  with_tool(() => {
+    result = run_night(night.replace("WISHES", wishes))
+    expect result.exit_code == 2 and result.stdout == ""
+    expect result.stderr.replace("\"", "") == "fair-sides: night.json: {message}\n"
+  })
+}

@@ -4,8 +4,8 @@
 // choose.
 import ./balance { Ratings, count_repeats, is_rematch, rates_everyone }
 import ./casting { Cast, Casting, Goal, Teams }
-import ./fairness { Rank, add_benched_streaks }
-import ./lineup { Place }
+import ./fairness { Rank, add_benched_streaks, is_as_fair }
+import ./lineup { Place, is_legal, starts_with_red }
 import ./night { Night }
 import ./team { Team }
 import ./totals { closest_meeting }
@@ -13,6 +13,13 @@ import ./totals { closest_meeting }
 // Returns none if no lineup keeps the rules.
 pub fn fairest_lineup(night: Night, ratings: Ratings) -> List<Place>? {
   proved require rates_everyone(night, ratings)
+  claim never panics
+  claim if result is some(places) { is_legal(night, places) and starts_with_red(places) }
+  claim every rival: List<Place> {
+    if is_legal(night, rival) {
+      result is some(places) and is_as_fair(night, ratings, places, rival)
+    }
+  }
 
   if night.spare_friends() < 0 { return none }
   casting = Casting.list(night, ratings)

@@ -28,8 +28,13 @@ pub data Friend {
   streak: Size = 0,         // The nights that they've played since they last sat out.
 }
 
-pub data Night { roles: List<Role>, friends: List<Friend> }
+pub data Night { roles: List<Role>, friends: List<Friend>, has_season: Bool = false }
   where roles.size <= max_side_size and friends.size <= max_friends
+
+// Whether turns on the bench and favorite roles count when lineups are compared.
+pub fn Night.weighs_fairness(self) -> Bool {
+  @has_season or @friends.any(friend => not friend.liked.is_empty())
+}
 
 pub fn Night.side_size(self) -> Int { @roles.sum(role => role.seats) }
 

@@ -2,7 +2,9 @@
 part proofs/outcome
 
 import ./balance { Cost, Ratings, gap, is_rematch, rates_everyone, repeats }
+import ./fairness { benched_streaks, favorites, is_as_fair }
 import ./lineup { Fault, Place, find_fault, has_known_roles, is_legal }
+import ./matchup
 import ./night { FriendId, Night, RoleId, Side }
 import ./parties { Party }
 import ./search
@@ -12,6 +14,7 @@ pub type Outcome {
   pub readonly ratings: Ratings,
   pub readonly places: List<Place>,
   pub readonly cost: Cost,
+  pub readonly favorites: Int,
   pub readonly old_places: List<Place>,
   pub readonly old_cost: Cost,
   pub readonly old_fault: Fault?,
@@ -21,6 +24,7 @@ pub type Outcome {
   claim if @old_fault is some(fault) { fault.is_in(@night, @old_places) }
   claim @cost.gap == gap(@ratings, @places) and @old_cost.gap == gap(@ratings, @old_places)
   claim @cost.repeats == repeats(@night, @places)
+  claim @favorites == favorites(@night, @ratings, @places)
   // Whatever the old script drafted, it's never both legal and more even.
   claim if is_legal(@night, @old_places) { @cost.gap <= @old_cost.gap }
 
@@ -76,7 +80,11 @@ pub fn decide(night: Night, ratings: Ratings, old_places: [Place]) -> Outcome {
     if is_legal(night, rival) {
       succeeds
         and result.cost.gap <= gap(ratings, rival)
-        and (result.cost.gap < gap(ratings, rival) or result.cost.repeats <= repeats(night, rival))
+        and if night.weighs_fairness() {
+          is_as_fair(night, ratings, result.places, rival)
+        } else {
+          result.cost.gap < gap(ratings, rival) or result.cost.repeats <= repeats(night, rival)
+        }
     }
   }
 
@@ -87,7 +95,23 @@ pub fn decide(night: Night, ratings: Ratings, old_places: [Place]) -> Outcome {
     }
   }
 
-  places = search.best_lineup(night, ratings) else fail why_no_lineup(night)
+  // They take turns: nothing that's as even, other than a rematch, sits out longer streaks.
+  claim every rival: List<Place> {
+    if succeeds and night.has_season and is_legal(night, rival) and not is_rematch(night, rival) {
+      result.cost.gap < gap(ratings, rival)
+        or benched_streaks(night, rival) <= benched_streaks(night, result.places)
+    }
+  }
+
+  claim if succeeds and night.weighs_fairness() { lineup.starts_with_red(result.places) }
+
+  found = if night.weighs_fairness() {
+    matchup.fairest_lineup(night, ratings)
+  } else {
+    search.best_lineup(night, ratings)
+  }
+
+  places = found else fail why_no_lineup(night)
   prove every rival: List<Place> {
     if is_rematch(night, places) and is_legal(night, rival) {
       repeats(night, rival) <= repeats(night, places)
@@ -101,6 +125,7 @@ pub fn decide(night: Night, ratings: Ratings, old_places: [Place]) -> Outcome {
     ratings,
     places,
     cost: balance.cost(night, ratings, places),
+    favorites: fairness.count_favorites(night, ratings, places),
     old_places,
     old_cost: balance.cost(night, ratings, old_places),
     old_fault: find_fault(night, old_places),

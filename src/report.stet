@@ -129,6 +129,10 @@ fn gaps(outcome: Outcome) -> Text {
     lines.add(line("Pairs of teammates repeated from last night: {outcome.cost.repeats}"))
   }
 
+  if outcome.night.weighs_fairness() {
+    lines.add(line("In a favorite role: {outcome.favorites} of {2 * outcome.night.side_size()}"))
+  }
+
   lines
 }
 
