@@ -1,4 +1,4 @@
-// fair-sides TONIGHT SCORES
+// fair-sides TONIGHT SCORES [--season FILE]
 //
 // Splits tonight's friends into two evenly matched sides, and prints them beside the old draft's
 // gap.
@@ -14,12 +14,14 @@ import ./outcome { Outcome }
 import ./parties
 import ./report
 import ./scores { Score, Sheet }
+import ./season { Record, follows }
 import ./tonight
 
 // Splits friends into two evenly matched sides, with every role covered.
 data Options {
   tonight: cli.File,  // a JSON file of the roles, the friends and their wishes
   scores: cli.File,   // a CSV file of past games, with the columns name, role and score
+  season: cli.File?,  // a JSON file of past nights, for taking turns on the bench
 }
 
 Options is cli.Cli { tonight as "TONIGHT", scores as "SCORES" }
@@ -31,15 +33,15 @@ fn read_text(file: cli.File) -> Text {
   io.read_text(file.path()) catch e { fail Failure.bad_input("{e}") }
 }
 
-fn read_night(file: cli.File) -> Night {
+fn read_night(file: cli.File, has_season: Bool) -> Night {
   claim if succeeds {
     any io.read_text(path, _) returned source {
-      path == file.path() and tonight.read(source) returns night and night == result
+      path == file.path() and tonight.read(source, has_season) returns night and night == result
     }
   }
 
   source = read_text(file)
-  tonight.read(source) catch e {
+  tonight.read(source, has_season) catch e {
     fail Failure.bad_input(match e {
       json.Error(error) if error.offset is some(at) =>
         "{file}:{scan.position(source, at).line}: {error}"
@@ -51,6 +53,18 @@ fn read_night(file: cli.File) -> Night {
 fn read_scores(file: cli.File) -> Sheet {
   source = read_text(file)
   scores.read(source) catch e { fail Failure.bad_input("{file}: {e}") }
+}
+
+fn read_season(file: cli.File, night: Night) -> List<Record> {
+  source = read_text(file)
+  season.read(source, night.friends) catch e {
+    fail Failure.bad_input(match e {
+      // An error's own text leaves out the name of an unknown field.
+      json.Error(error) if error.offset is some(at) and not error.path.is_empty() =>
+        "{file}:{scan.position(source, at).line}: {error.path}: {error.reason}"
+      else => "{file}: {e}"
+    })
+  }
 }
 
 fn pick_sides(night: Night, past: [Score]) -> Outcome {
@@ -105,18 +119,25 @@ fn warn_of_large_parties(night: Night) {
 }
 
 fn run(options: Options) {
-  // It prints the report on the night in tonight's file, and nothing else.
+  // It prints the report on the night in tonight's file, after any season, and nothing else.
   claim if succeeds {
-    any read_night(file) returned night {
+    any read_night(file, _) returned night {
       file == options.tonight and any pick_sides(asked, _) returned picked {
-        asked == night and io.printed() == report.text(picked).bytes
+        io.printed() == report.text(picked).bytes
+          and if options.season is none {
+            asked == night
+          } else {
+            any read_season(source, _) returned nights {
+              source == options.season and follows(asked, night, nights)
+            }
+          }
       }
     }
   }
 
   // That night's near misses and large parties have had their warnings.
   claim if succeeds {
-    any read_night(file) returned night {
+    any read_night(file, _) returned night {
       file == options.tonight
         and (any warn_of_large_parties(asked) returned _ { asked == night })
         and any read_scores(scores_file) returned sheet {
@@ -129,19 +150,30 @@ fn run(options: Options) {
 
   // There's only "no lineup" if the search said so of that night, and then no sides are printed.
   claim if fails Failure.no_lineup(_) {
-    io.printed() == "".bytes and any read_night(file) returned night {
-      file == options.tonight and any outcome.decide(asked, _, _) failed _ { asked == night }
+    io.printed() == "".bytes and any read_night(file, _) returned night {
+      file == options.tonight and any outcome.decide(asked, _, _) failed _ {
+        if options.season is none {
+          asked == night
+        } else {
+          any read_season(_, _) returned nights { follows(asked, night, nights) }
+        }
+      }
     }
   }
 
-  night = read_night(options.tonight)
+  night = read_night(options.tonight, has_season: options.season is not none)
   past = read_scores(options.scores)
   for name in scores.never_scored(night, past.rows) {
     Log.line("fair-sides: no past scores for {name}, so those ratings are a guess")
   }
 
   warn_of_near_misses(night, past)
-  sides = report.text(pick_sides(night, past.rows))
+  picked = match options.season {
+    some(file) => pick_sides(season.apply(read_season(file, night), night), past.rows)
+    none => pick_sides(night, past.rows)
+  }
+
+  sides = report.text(picked)
   warn_of_large_parties(night)  // They only sit out if there's a lineup.
   io.with_stdout(add => add(sides)) catch e { fail Failure.broke("the output is incomplete: {e}") }
 }

@@ -1,6 +1,6 @@
 // These tests run the real main, with the real old script, on a simulated machine.
 import random
-import server/scenarios { CommandResult, run_command, start_command, write_file }
+import server/scenarios { CommandResult, read_file, run_command, start_command, write_file }
 import ./legacy { OldScript }
 
 const example_night: [u8] = embed "../example/tonight.json"
@@ -477,5 +477,151 @@ test "a favorite that's unknown or refused exits with 2, and says whose it is" w
     result = run_night(night.replace("WISHES", wishes))
     expect result.exit_code == 2 and result.stdout == ""
     expect result.stderr.replace("\"", "") == "fair-sides: night.json: {message}\n"
+  })
+}
+
+// Runs a night on which everyone is rated 50, with whatever season.json holds.
+fn run_in_season(night: Str, options: Str = "") -> CommandResult {
+  rows = guests.map(name => "{name},player,1\n{name},tank,1\n{name},healer,1\n")
+  write_file("level.csv", "name,role,score\n" + rows.join(""))
+  write_file("night.json", night)
+  run_command("night.json level.csv --season season.json {options}")
+}
+
+const three_players = `
+  {"roles": {"player": 1}, "friends": [{"name": "Ann"}, {"name": "Bo"}, {"name": "Cy"}]}
+  `
+
+test "the longest streaks sit out, and are shown" with scenarios {
+  season_file = `
+    [{"night": "2027-01-04", "red": ["Ann", "Bo"], "blue": ["Cy", "Di"], "out": ["Ed"]},
+     {"night": "2027-01-05", "red": ["Ann", "Ed"], "blue": ["Bo", "Cy"], "out": ["Di"]},
+     {"night": "2027-01-06", "red": ["Ann", "Cy"], "blue": ["Bo", "Di"], "out": ["Ed"]},
+     {"night": "2027-01-07", "red": ["Cy", "Di"], "blue": ["Ed", "Gus"], "out": ["Bo"]}]
+    `
+  expected = """
+    Red, rated 100
+      player  Bo   50
+      player  Flo  50
+
+    Blue, rated 100
+      player  Di  50
+      player  Ed  50
+
+    Sitting out
+      Ann (streak 3)
+      Cy (streak 4)
+
+    Rating gap: 0
+    Old draft's gap: 0 (not legal: it parts Bo and Flo)
+    Pairs of teammates repeated from last night: 0
+    In a favorite role: 4 of 4
+
+    """
+  with_tool(() => {
+    write_file("season.json", season_file)
+    expect run_in_season(`
+      {"roles": {"player": 2}, "together": [["Bo", "Flo"]],
+       "friends": [{"name": "Ann"}, {"name": "Bo"}, {"name": "Cy"}, {"name": "Di"}, {"name": "Ed"},
+         {"name": "Flo"}]}
+      `)
+      == CommandResult { stdout: expected }
+    expect read_file("season.json") == season_file
+  })
+}
+
+test "even sides come before turns, and before avoiding a rematch" with scenarios {
+  expected = """
+    Red, rated 42
+      player  Ann  42
+
+    Blue, rated 42
+      player  Bo  42
+
+    Sitting out
+      Cy (streak 0)
+
+    Rating gap: 0
+    Old draft's gap: 25
+    Pairs of teammates repeated from last night: 0
+    In a favorite role: 2 of 2
+
+    """
+  with_tool(() => {
+    write_file("night.json", three_players)
+    write_file("star.csv", "name,role,score\nAnn,player,1\nBo,player,1\nCy,player,9\n")
+    write_file(
+      "season.json",
+      `
+        [{"night": "2027-01-04", "red": ["Ann"], "blue": ["Bo"], "out": ["Cy"]},
+         {"night": "2027-01-05", "red": ["Bo"], "blue": ["Ann"], "out": ["Cy"]}]
+        `,
+    )
+    expect run_command("night.json star.csv --season season.json")
+      == CommandResult { stdout: expected }
+  })
+}
+
+test "avoiding a rematch comes before favorite roles" with scenarios {
+  expected = """
+    Red, rated 93
+      tank    Ann  62
+      healer  Di   31
+
+    Blue, rated 93
+      tank    Cy  31
+      healer  Bo  62
+
+    Rating gap: 0
+    Old draft's gap: 18
+    Pairs of teammates repeated from last night: 0
+    In a favorite role: 2 of 4
+
+    """
+  with_tool(() => {
+    write_file(
+      "night.json",
+      `
+        {"roles": {"tank": 1, "healer": 1},
+         "friends": [{"name": "Ann"}, {"name": "Bo"}, {"name": "Cy"}, {"name": "Di"}]}
+        `,
+    )
+    write_file(
+      "mixed.csv",
+      "name,role,score\nAnn,tank,9\nBo,tank,5\nCy,tank,1\nDi,tank,9\n"
+        + "Ann,healer,9\nBo,healer,9\nCy,healer,5\nDi,healer,1\n",
+    )
+    write_file(
+      "season.json",
+      `[{"night": "2027-01-04", "red": ["Cy", "Di"], "blue": ["Ann", "Bo"], "out": []}]`,
+    )
+    expect run_command("night.json mixed.csv --season season.json")
+      == CommandResult { stdout: expected }
+  })
+}
+
+fn refusal(message: Str) -> CommandResult {
+  CommandResult { exit_code: 2, stderr: "fair-sides: {message}\n" }
+}
+
+test "a season that's missing or wrong exits with 2, and says where" with scenarios {
+  monday = `{"night": "Mon", "red": ["Ann"], "blue": ["Bo"], "out": []}`
+  with_tool(() => {
+    expect run_in_season(three_players) == refusal(`"season.json": no such file or folder`)
+
+    write_file("season.json", "[{monday}, {monday}]")
+    expect run_in_season(three_players) == refusal("season.json: there are two nights named Mon")
+
+    write_file("season.json", "[{monday.replace("Bo", "Ann")}]")
+    expect run_in_season(three_players) == refusal("season.json: the night Mon has Ann twice")
+
+    write_file("season.json", "[\n{monday},\n{monday.replace("out", "bench")}]")
+    unknown = run_in_season(three_players)
+    expect unknown.exit_code == 2 and unknown.stderr.starts_with("fair-sides: season.json:3: ")
+    expect unknown.stderr.contains("bench")
+
+    write_file("season.json", "[]")
+    expect run_command("tonight.json scores.csv --season season.json")
+      == refusal(`tonight.json: "last_night" can't name anyone, since the season gives last night`)
   })
 }

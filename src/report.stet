@@ -113,12 +113,21 @@ fn bench(outcome: Outcome) -> Text {
   claim result.is_empty() == benched(outcome).is_empty()
   claim result.is_empty()
     or result
-      == "Sitting out\n"
-        + benched(outcome).flat_map(id => line("  {outcome.night.friends[id].name}").bytes)
+      == "Sitting out\n" + benched(outcome).flat_map(id => line(bench_row(outcome.night, id)).bytes)
 
   var names = ""
-  for id in benched(outcome) { names.add(line("  {outcome.night.friends[id].name}")) }
+  for id in benched(outcome) { names.add(line(bench_row(outcome.night, id))) }
   if names.is_empty() { "" } else { "Sitting out\n{names}" }
+}
+
+fn bench_row(night: Night, id: FriendId) -> Text {
+  claim if not night.has_season { result == "  {night.friends[id].name}" }
+  claim if night.has_season {
+    result == "  {night.friends[id].name} (streak {night.friends[id].streak})"
+  }
+
+  friend = night.friends[id]
+  if night.has_season { "  {friend.name} (streak {friend.streak})" } else { "  {friend.name}" }
 }
 
 fn gaps(outcome: Outcome) -> Text {

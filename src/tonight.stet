@@ -29,6 +29,7 @@ pub type Problem =
   | refused_favorite(friend: Text, role: Text)
   | unknown_friend(Text)
   | on_both_sides(Text)
+  | two_last_nights
   | friends_alike(Text, Text)
   | roles_alike(Text, Text)
   | misspelled_last_night(written: Text, friend: Text)
@@ -45,6 +46,7 @@ pub Problem is Shown {
       :refused_favorite(friend, role) => "{friend} both likes and refuses {role}"
       :unknown_friend(name) => "{name} is in \"together\", but isn't one of tonight's friends"
       :on_both_sides(name) => "{name} is on both of last night's sides"
+      :two_last_nights => "\"last_night\" can't name anyone, since the season gives last night"
       :friends_alike(a, b) =>
         "the friends {spelled_out(a)} and {spelled_out(b)} are too alike to tell apart"
       :roles_alike(a, b) =>
@@ -56,7 +58,7 @@ pub Problem is Shown {
 }
 
 // The file makes sense: it's within the limits, and each name in it means one friend or one role.
-spec fn File.is_valid(self) -> Bool {
+spec fn File.is_valid(self, has_season: Bool) -> Bool {
   not @roles.is_empty()
     and @roles.entry_list().sum(role => role.value) <= max_side_size
     and @friends.size <= max_friends
@@ -70,6 +72,7 @@ spec fn File.is_valid(self) -> Bool {
       not (@last_night.red.has(entry.name) and @last_night.blue.has(entry.name))
     })
     and @spells_names_one_way()
+    and if has_season { @last_night.red.is_empty() and @last_night.blue.is_empty() }
 }
 
 spec fn File.spells_names_one_way(self) -> Bool {
@@ -146,21 +149,22 @@ spec fn File.keeps_together(self, places: [Place]) -> Bool {
 
 // A file that makes sense is accepted, and no wish is lost or made up: a lineup is legal for the
 // night exactly if the file allows it.
-pub fn read(source: [u8]) -> Night {
+pub fn read(source: [u8], has_season: Bool = false) -> Night {
+  claim if succeeds { result.has_season == has_season }
   claim if json.decode_strict<File>(source) returns file {
-    succeeds == file.is_valid()
+    succeeds == file.is_valid(has_season)
       and if succeeds {
         file.lists(result)
           and every places: List<Place> { is_legal(result, places) == file.allows(places) }
       }
   }
 
-  night_of(json.decode_strict<File>(source))
+  night_of(json.decode_strict<File>(source), has_season)
 }
 
-fn night_of(file: File) -> Night {
-  claim succeeds == file.is_valid()
-  claim if succeeds { file.lists(result) }
+fn night_of(file: File, has_season: Bool) -> Night {
+  claim succeeds == file.is_valid(has_season)
+  claim if succeeds { file.lists(result) and result.has_season == has_season }
   claim if succeeds {
     every places: List<Place> { is_legal(result, places) == file.allows(places) }
   }
@@ -170,6 +174,7 @@ fn night_of(file: File) -> Night {
   if roles.is_empty() { fail Problem.no_roles }
   if side_size > max_side_size { fail Problem.side_too_large(side_size) }
   if file.friends.size > max_friends { fail Problem.too_many_friends(file.friends.size) }
+  if has_season and file.last_night.names_anyone() { fail Problem.two_last_nights }
 
   pairs = file.pairs()
   party_of = parties.merge(file.friends.size, pairs)
@@ -186,7 +191,7 @@ fn night_of(file: File) -> Night {
   }
 
   file.check_spellings()
-  night = Night { roles, friends }
+  night = Night { roles, friends, has_season }
   prove every places: List<Place> { is_legal(night, places) == file.allows(places) } by {
     same_rules(file, night, pairs, party_of, places)
   }
@@ -260,6 +265,8 @@ fn Entry.liked_roles(self, roles: [Role]) -> List<RoleId> {
 
   liked
 }
+
+fn LastNight.names_anyone(self) -> Bool { not (@red.is_empty() and @blue.is_empty()) }
 
 fn LastNight.side_of(self, name: Name) -> Side? {
   match (@red.has(name), @blue.has(name)) {

@@ -86,6 +86,13 @@ test "a visible name may hold a direction mark, or be alike a role" {
   expect read_with("Cy", name).friends[2].name == name
 }
 
+test "with a season, last night's sides can be there, but can't name anyone" {
+  sides = `"red": ["Cy", "Gone"], "blue": ["Ann"]`
+  named = each(sides, `"red": ["Gone"], "blue": []`, `"red": [], "blue": ["Gone"]`)
+  expect read(whole_file.replace(sides, named), has_season: true) fails Problem.two_last_nights
+  expect read(whole_file.replace(sides, `"red": [], "blue": []`), has_season: true).has_season
+}
+
 test "a stray space doesn't take a friend off last night's side" {
   expect read_with(`["Cy", "Gone"]`, `["Cy ", "Gone"]`) fails json.Error { .. }
 }
