@@ -1,5 +1,6 @@
 // The nights that have been played so far, which give each friend a streak and last night's side.
 import json { Json }
+import ./lineup { Place }
 import ./names { Mention, Name, are_alike, near_misses, spelled_out }
 import ./night { Friend, Night, Side }
 
@@ -25,6 +26,7 @@ pub type Problem =
   | night_twice(Text)
   | friend_twice(night: Text, friend: Text)
   | misspelled(night: Text, written: Text, friend: Text)
+  | not_the_last(Text)
 
 pub Problem is Shown {
   fn text(self) -> LogLine {
@@ -33,6 +35,7 @@ pub Problem is Shown {
       :friend_twice(night, friend) => "the night {night} has {friend} twice"
       :misspelled(night, written, friend) =>
         "the night {night} has {spelled_out(written)}, but tonight it's {spelled_out(friend)}"
+      :not_the_last(night) => "there's already a night {night}, and only the last one can be redone"
     }
   }
 }
@@ -127,4 +130,76 @@ pub fn apply(nights: [Record], night: Night) -> Night {
   })
 
   Night { ..night, friends, has_season: true }
+}
+
+// The nights that come before one of this name: all of them, unless it's the last, which is redone.
+pub fn before(nights: [Record], name: Str) -> List<Record> {
+  claim fails == any at, record in nights { record.night == name and at < nights.size - 1 }
+  claim if succeeds {
+    result == nights[..nights.size - Int(nights.last()?.night == name)]
+      and every record in result { record.night != name }
+  }
+
+  at = nights.find_where(record => record.night == name) else return copy nights
+  if at < nights.size - 1 { fail Problem.not_the_last(name) }
+  copy nights[..at]
+}
+
+// Adds a night to the season, in place of the last one if that has the same name.
+pub fn with_night(nights: [Record], tonight: Record) -> List<Record> {
+  claim fails == any at, record in nights { record.night == tonight.night and at < nights.size - 1 }
+
+  // No earlier night is lost, changed or moved, and tonight counts once.
+  claim if succeeds {
+    result.last() == tonight
+      and result.count(record => record.night == tonight.night) == 1
+      and result.size == 1 + nights.count(record => record.night != tonight.night)
+      and every at, record in nights { record.night == tonight.night or result.get(at) == record }
+  }
+
+  before(nights, tonight.night) + [tonight]
+}
+
+// Redoing a night picks from the same nights as the first time, so it picks the same lineup.
+pub proof fn redoing_starts_afresh(nights: [Record], tonight: Record) {
+  claim if with_night(nights, tonight) returns saved {
+    before(saved, tonight.night) returns again and again == before(nights, tonight.night)
+  }
+}
+
+pub fn Record.of(name: Mention, night: Night, places: [Place]) -> Record {
+  require places.size == night.friends.size
+  claim result.night == name
+  claim lists(result.red, night, places, :red) and lists(result.blue, night, places, :blue)
+  claim lists(result.out, night, places, none)
+
+  Record {
+    night: name,
+    red: names_on(night, places, :red),
+    blue: names_on(night, places, :blue),
+    out: names_on(night, places, none),
+  }
+}
+
+// These are the names of just the friends on this side, or on neither, in tonight's order.
+spec fn lists(listed: [Name], night: Night, places: [Place], side: Side?) -> Bool {
+  ids = range_list(0, places.size).filter(id => places.get(id)?.side() == side)
+  listed.size == ids.size and every at, id in ids { night.friends.get(id)?.name == listed[at] }
+}
+
+fn names_on(night: Night, places: [Place], side: Side?) -> List<Name> {
+  require places.size == night.friends.size
+  claim lists(result, night, places, side)
+
+  var listed = List<Name>()
+  for id, friend in night.friends {
+    if places[id].side() == side { listed.push(friend.name) }
+  }
+
+  listed
+}
+
+// The season's file. It has a night on each line, so that it's easy to mend by hand.
+pub fn text(nights: [Record]) -> Text {
+  "[\n{nights.map(record => "  {json.encode(record)}").join(",\n")}\n]\n"
 }

@@ -88,3 +88,34 @@ test "a name that's alike a friend's is refused, in any night and any list" {
   )
   expect read_with(`"Gus"`, `"Gus", "gus", "Anne"`).size == 4
 }
+
+const places: List<Place> = [
+  :plays(:blue, 0),
+  :sits_out,
+  :plays(:red, 0),
+  :plays(:blue, 0),
+  :plays(:red, 0),
+  :sits_out,
+]
+
+test "a night's record has each list in the order of tonight's friends" {
+  expect text([Record.of("Fri", six, places)])
+    == "[\n  "
+      + `{"night":"Fri","red":["Cy","Ed"],"blue":["Ann","Di"],"out":["Bo","Flo"]}`
+      + "\n]\n"
+}
+
+test "a new night is added, the last is replaced, and an earlier one can't be redone" {
+  nights = read(four_nights, six.friends)
+  (friday, thursday) = (Record.of("Fri", six, places), Record.of("Thu", six, places))
+  expect with_night([], friday) == [friday]
+  expect with_night(nights, friday) == nights + [friday]
+  expect with_night(nights, thursday) == nights[..3] + [thursday]
+
+  name = each("Mon", "Tue", "Wed")
+  expect with_night(nights, Record.of(name, six, places)) fails Problem.not_the_last(name)
+}
+
+test "a season's file reads back as the same nights, whatever their names" (nights: List<Record>) {
+  expect json.decode_strict<List<Record>>(text(nights)) == nights
+}
