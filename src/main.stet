@@ -1,14 +1,16 @@
-// fair-sides TONIGHT SCORES [--season FILE]
+// fair-sides TONIGHT SCORES [--season FILE [--save NAME]]
 //
 // Splits tonight's friends into two evenly matched sides, and prints them beside the old draft's
 // gap.
 import cli
+import file_changes { Snapshot }
 import glue
 import io
 import json
 import scan
 import system
 import ./legacy { OldScript }
+import ./names { Mention }
 import ./night { Night }
 import ./outcome { Outcome }
 import ./parties
@@ -22,12 +24,17 @@ data Options {
   tonight: cli.File,  // a JSON file of the roles, the friends and their wishes
   scores: cli.File,   // a CSV file of past games, with the columns name, role and score
   season: cli.File?,  // a JSON file of past nights, for taking turns on the bench
-}
+  save: Mention?,     // add tonight's lineup to the season, under this name
+} where save is none or season is not none, "--save needs --season"
 
-Options is cli.Cli { tonight as "TONIGHT", scores as "SCORES" }
+Options is cli.Cli {
+  tonight as "TONIGHT", scores as "SCORES", save as "--save NAME"
+}
 
 // The ways that a run can fail. Each one holds the message for the user.
 type Failure = no_lineup(Text) | bad_input(Text) | broke(Text)
+
+fn unsaved(error: io.Error) -> Failure { :broke("the night couldn't be saved: {error}") }
 
 fn read_text(file: cli.File) -> Text {
   io.read_text(file.path()) catch e { fail Failure.bad_input("{e}") }
@@ -55,16 +62,71 @@ fn read_scores(file: cli.File) -> Sheet {
   scores.read(source) catch e { fail Failure.bad_input("{file}: {e}") }
 }
 
-fn read_season(file: cli.File, night: Night) -> List<Record> {
-  source = read_text(file)
-  season.read(source, night.friends) catch e {
+// The season's file as it was read, and the nights in it.
+data Kept { snapshot: Snapshot, nights: List<Record> }
+
+fn read_season(file: cli.File, night: Night, may_be_missing: Bool) -> Kept {
+  claim if succeeds {
+    (any file_changes.snapshot(path, _) returned seen {
+      path == file.path() and seen == result.snapshot
+    })
+      and match result.snapshot.bytes {
+        some(source) =>
+          season.read(source, night.friends) returns nights and nights == result.nights
+        none => may_be_missing and result.nights.is_empty()
+      }
+  }
+
+  snapshot = file_changes.snapshot(file.path()) catch e {
+    // A path that leads through a file is missing too, and nothing can be saved there.
+    fail if may_be_missing and e.reason is :not_folder {
+      unsaved(e)
+    } else {
+      Failure.bad_input("{e}")
+    }
+  }
+
+  source = snapshot.bytes else {
+    if not may_be_missing { fail Failure.bad_input("{io.error(file.path(), :missing)}") }
+    return Kept { snapshot, nights: [] }
+  }
+
+  nights = season.read(source, night.friends) catch e {
     fail Failure.bad_input(match e {
       // An error's own text leaves out the name of an unknown field.
-      json.Error(error) if error.offset is some(at) and not error.path.is_empty() =>
-        "{file}:{scan.position(source, at).line}: {error.path}: {error.reason}"
+      json.Error(error) if error.offset is some(at) and not error.path.is_empty() => {
+        line = 1 + source.first_items(at).count(byte => byte == '\n')
+        "{file}:{line}: {error.path}: {error.reason}"
+      }
       else => "{file}: {e}"
     })
   }
+
+  Kept { snapshot, nights }
+}
+
+// Returns false, and saves nothing, if the file has changed since it was read.
+fn save_night(file: cli.File, kept: Kept, record: Record) -> Bool {
+  claim before Snapshot.replace_if_unchanged(snapshot, path, contents, _) {
+    snapshot == kept.snapshot
+      and path == file.path()
+      and season.with_night(kept.nights, record) returns nights
+      and contents == season.text(nights).bytes
+  }
+
+  claim if succeeds and result { Snapshot.replace_if_unchanged returned _ }
+
+  nights = season.with_night(kept.nights, record)
+  kept.snapshot.replace_if_unchanged(file.path(), season.text(nights)) catch e {
+    if e.reason is :changed { return false }
+    fail unsaved(e)
+  }
+
+  if kept.nights.last()?.night == record.night {
+    Log.line("fair-sides: the night {record.night} was already saved, so it's redone and replaced")
+  }
+
+  true
 }
 
 fn pick_sides(night: Night, past: [Score]) -> Outcome {
@@ -101,6 +163,37 @@ fn pick_sides(night: Night, past: [Score]) -> Outcome {
   outcome.decide(night, ratings, old_places) catch e { fail Failure.no_lineup("no lineup: {e}") }
 }
 
+// The night that's picked for is tonight's, after the season's nights, but for one that's redone.
+spec fn is_after(asked: Night, night: Night, kept: Kept, save: Mention?) -> Bool {
+  is_redone = save is not none and kept.nights.last()?.night == save
+  follows(asked, night, kept.nights[..kept.nights.size - Int(is_redone)])
+}
+
+fn pick_in_season(file: cli.File, save: Mention?, night: Night, past: [Score]) -> Outcome {
+  // Only a lineup that was just picked is saved, and only to the season that it was picked after.
+  claim before save_night(saved_to, kept, record) {
+    saved_to == file
+      and (last read_season(_, _, _) returned latest and latest == kept)
+      and (last pick_sides(_, _) returned picked
+        and is_after(picked.night, night, kept, save)
+        and save is some(name)
+        and record == Record.of(name, picked.night, picked.places))
+  }
+
+  claim if succeeds {
+    (last pick_sides(_, _) returned picked and picked == result)
+      and if save is not none { last save_night(_, _, _) returned true }
+  }
+
+  // If another run saves meanwhile, its night comes before this one, so this starts again.
+  loop {
+    kept = read_season(file, night, may_be_missing: save is not none)
+    name = save else return pick_sides(season.apply(kept.nights, night), past)
+    picked = pick_sides(season.apply(season.before(kept.nights, name), night), past)
+    if save_night(file, kept, Record.of(name, picked.night, picked.places)) { return picked }
+  }
+}
+
 fn warn_of_near_misses(night: Night, past: Sheet) {
   claim Log.line.calls.size == scores.uncounted(night, past).size
 
@@ -127,8 +220,8 @@ fn run(options: Options) {
           and if options.season is none {
             asked == night
           } else {
-            any read_season(source, _) returned nights {
-              source == options.season and follows(asked, night, nights)
+            any read_season(source, _, _) returned kept {
+              source == options.season and is_after(asked, night, kept, options.save)
             }
           }
       }
@@ -155,11 +248,15 @@ fn run(options: Options) {
         if options.season is none {
           asked == night
         } else {
-          any read_season(_, _) returned nights { follows(asked, night, nights) }
+          any read_season(_, _, _) returned kept { is_after(asked, night, kept, options.save) }
         }
       }
     }
   }
+
+  // Without --save, no file is changed.
+  claim if options.save is none { save_night never called }
+  claim never uses files except [files.read, save_night]
 
   night = read_night(options.tonight, has_season: options.season is not none)
   past = read_scores(options.scores)
@@ -169,7 +266,9 @@ fn run(options: Options) {
 
   warn_of_near_misses(night, past)
   picked = match options.season {
-    some(file) => pick_sides(season.apply(read_season(file, night), night), past.rows)
+    some(file) => pick_in_season(file, options.save, night, past.rows) catch season.Problem(e) {
+      fail Failure.bad_input("{file}: {e}")
+    }
     none => pick_sides(night, past.rows)
   }
 

@@ -625,3 +625,187 @@ test "a season that's missing or wrong exits with 2, and says where" with scenar
       == refusal(`tonight.json: "last_night" can't name anyone, since the season gives last night`)
   })
 }
+
+test "a night is saved, redone for a latecomer, and followed by the next" with scenarios {
+  four = `
+    {"roles": {"tank": 1, "healer": 1}, "together": [["Ann", "Bo"]],
+     "friends": [{"name": "Ann", "likes": ["tank"]}, {"name": "Bo", "likes": ["healer"]},
+       {"name": "Cy", "likes": ["tank"]}, {"name": "Di", "likes": ["healer"]}]}
+    `
+  five = `
+    {"roles": {"tank": 1, "healer": 1}, "together": [["Ann", "Di"], ["Cy", "Ed"]],
+     "friends": [{"name": "Ann", "likes": ["tank"]}, {"name": "Bo", "likes": ["tank"]},
+       {"name": "Cy", "likes": ["tank"]}, {"name": "Di", "likes": ["healer"]},
+       {"name": "Ed", "likes": ["healer"]}]}
+    `
+  first = """
+    Red, rated 100
+      tank    Ann  50
+      healer  Bo   50
+
+    Blue, rated 100
+      tank    Cy  50
+      healer  Di  50
+
+    Rating gap: 0
+    Old draft's gap: 0 (not legal: it parts Ann and Bo)
+    In a favorite role: 4 of 4
+
+    """
+  redone = """
+    Red, rated 100
+      tank    Ann  50
+      healer  Di   50
+
+    Blue, rated 100
+      tank    Cy  50
+      healer  Ed  50
+
+    Sitting out
+      Bo (streak 0)
+
+    Rating gap: 0
+    Old draft's gap: 0 (not legal: it parts Ann and Di)
+    In a favorite role: 4 of 4
+
+    """
+  next = """
+    Red, rated 100
+      tank    Bo  50
+      healer  Di  50
+
+    Blue, rated 100
+      tank    Cy  50
+      healer  Ed  50
+
+    Sitting out
+      Ann (streak 1)
+
+    Rating gap: 0
+    Old draft's gap: 0 (not legal: it parts Cy and Ed)
+    Pairs of teammates repeated from last night: 1
+    In a favorite role: 4 of 4
+
+    """
+  with_tool(() => {
+    expect run_in_season(four, "--save 2027-01-04") == CommandResult { stdout: first }
+    expect run_in_season(five, "--save 2027-01-04") == CommandResult {
+      stdout: redone,
+      stderr: "fair-sides: the night 2027-01-04 was already saved, so it's redone and replaced\n",
+    }
+
+    expect run_in_season(five.replace(`["Ann", "Di"], `, ""), "--save 2027-01-05")
+      == CommandResult { stdout: next }
+    expect read_file("season.json")
+      == `
+        [
+          {"night":"2027-01-04","red":["Ann","Di"],"blue":["Cy","Ed"],"out":["Bo"]},
+          {"night":"2027-01-05","red":["Bo","Di"],"blue":["Cy","Ed"],"out":["Ann"]}
+        ]
+        `
+        + "\n"
+  })
+}
+
+test "three friends take turns, and redoing any night changes nothing" with scenarios {
+  with_tool(() => {
+    var benched = List<Text>()
+    for night in 0..6 {
+      first = run_in_season(three_players, "--save n{night}")
+      saved = read_file("season.json")
+      again = run_in_season(three_players, "--save n{night}")
+      expect first.stderr == "" and again.stderr.contains("replaced")
+      expect again.stdout == first.stdout and read_file("season.json") == saved
+      benched.push(first.stdout.cut_text("Sitting out\n  ").1?.cut(' ').0 else "")
+    }
+
+    expect benched[..3].sorted() == guests[..3] and benched[3..] == benched[..3]
+  })
+}
+
+const two_nights = `
+  [{"night": "Mon", "red": ["Ann"], "blue": ["Bo"], "out": ["Cy"]},
+   {"night": "Tue", "red": ["Ann"], "blue": ["Cy"], "out": ["Bo"]}]
+  `
+
+test "a near miss in an earlier night, or in one that's redone, saves nothing" with scenarios {
+  (list, night) = each(("out", "Mon"), ("blue", "Tue"))
+  misspelled = two_nights.replace("{list}\": [\"Cy", "{list}\": [\"cy")
+  with_tool(() => {
+    write_file("season.json", misspelled)
+    expect run_in_season(three_players, "--save {each("Tue", "Wed")}")
+      == refusal("season.json: the night {night} has \"cy\", but tonight it's \"Cy\"")
+    expect read_file("season.json") == misspelled
+  })
+}
+
+test "--save needs a season, and a name that isn't blank or an earlier night's" with scenarios {
+  with_tool(() => {
+    write_file("season.json", two_nights)
+    expect run_in_season(three_players, "--save Mon")
+      == refusal("season.json: there's already a night Mon, and only the last one can be redone")
+
+    blank = run_in_season(three_players, each("--save=", "--save ' '", "--save \u{200e}"))
+    expect blank.exit_code == 2 and blank.stdout == "" and blank.stderr.contains("blank")
+
+    alone = run_command("night.json level.csv --save Wed")
+    expect alone.exit_code == 2 and alone.stdout == "" and alone.stderr.contains("needs --season")
+    expect read_file("season.json") == two_nights
+  })
+}
+
+test "a run that finds no lineup, or can't read the season, saves nothing" with scenarios {
+  too_few = three_players.replace(`"player": 1`, `"player": 2`)
+  with_tool(() => {
+    expect run_in_season(too_few, "--save Tue").exit_code == 1 and read_file("season.json") is none
+
+    write_file("season.json", two_nights)
+    result = run_in_season(too_few, "--save Tue")
+    expect result.exit_code == 1 and not result.stderr.contains("replaced")
+    expect read_file("season.json") == two_nights
+
+    damaged = two_nights.first_bytes(each(0, 70))
+    write_file("season.json", damaged)
+    expect run_in_season(three_players, "--save Wed").exit_code == 2
+    expect read_file("season.json") == damaged
+  })
+}
+
+test "a season that can't be written stays as it was, and no lineup is printed" with scenarios {
+  with_tool(() => {
+    write_file("season.json", two_nights)
+    expect run_in_season(three_players).exit_code == 0
+    scenarios.main_host().edit_disk((edit disk) => disk.free_bytes = 0)
+    result = run_command("night.json level.csv --season season.json --save {each("Tue", "Wed")}")
+    expect result.exit_code == 3 and result.stdout == ""
+    expect result.stderr.starts_with("fair-sides: the night couldn't be saved: ")
+    expect read_file("season.json") == two_nights
+  })
+}
+
+test "a season in a folder that isn't there can't be written" with scenarios {
+  with_tool(() => {
+    write_file("night.json", three_players)
+    folder = each("nowhere", "night.json")
+    result = run_command("night.json tanks.csv --season {folder}/season.json --save Mon")
+    expect result.exit_code == 3 and result.stdout == ""
+  })
+}
+
+const save_as = "night.json level.csv --season season.json --save "
+
+test "a save that's killed or loses power leaves the old season or the new" with scenarios {
+  with_tool(() => {
+    write_file("season.json", two_nights)
+    expect run_in_season(three_players).exit_code == 0
+    scenarios.check_all_or_nothing(save_as + each("Tue", "Wed"))
+  })
+}
+
+test "two saves at once are as if one came after the other" with scenarios {
+  with_tool(() => {
+    if each(true, false) { write_file("season.json", two_nights) }
+    _ = run_in_season(three_players)
+    scenarios.check_concurrent(save_as + "Wed", save_as + each("Tue", "Wed", "Thu"))
+  })
+}
