@@ -60,3 +60,61 @@ def best_cost(night, ratings):
                     best = min(best or cost, cost)
                     break
     return best
+
+
+def streak_of(season, name):
+    streak = 0
+    for night in season:
+        streak = 0 if name in night["out"] else streak + (name in night["red"] + night["blue"])
+    return streak
+
+
+def favorites_of(night, ratings):
+    favorites = {}
+    for friend in night["friends"]:
+        willing = {role: rating for role, rating in ratings[friend["name"]].items() if role not in friend["refuses"]}
+        favorites[friend["name"]] = friend["likes"] or [role for role in willing if willing[role] == max(willing.values())]
+    return favorites
+
+
+def is_rematch(night, red, blue):
+    names = refusals_of(night).keys()
+    return {red, blue} == {frozenset(names & team) for team in night["last_night"].values()}
+
+
+def totals_by_favorites(night, ratings):
+    """Like totals_by_team, but each team has such a number for each count of players in a favorite role."""
+    refusals, favorites = refusals_of(night), favorites_of(night, ratings)
+    teams = {frozenset(): {0: 1}}
+    for role in Counter(night["roles"]).elements():
+        larger = defaultdict(lambda: defaultdict(int))
+        for team, by_count in teams.items():
+            for name in refusals.keys() - team:
+                if role not in refusals[name]:
+                    joined = larger[team | {name}]
+                    for count, totals in by_count.items():
+                        joined[count + (role in favorites[name])] |= totals << ratings[name][role]
+        teams = larger
+    return teams
+
+
+def best_rank(night, ratings, streaks):
+    """Returns the least (gap, is rematch, -streaks, -favorites, repeats), or None if there's no lineup."""
+    names, totals, by_count = set(streaks), totals_by_team(night, ratings), totals_by_favorites(night, ratings)
+    team_streaks = {team: sum(streaks[name] for name in team) for team in totals}
+    everyone = sum(streaks.values())
+    best = None
+    for red in totals:
+        for blue in map(frozenset, combinations(names - red, len(red))):
+            if blue not in totals:
+                continue
+            gaps = range(1 + (best[0] if best else totals[red].bit_length()))
+            gap = next((gap for gap in gaps if totals[red] >> gap & totals[blue]), None)
+            benched = everyone - team_streaks[red] - team_streaks[blue]
+            if gap is None or best and (gap, False, -benched) > best[:3]:
+                continue
+            pleased = max(a + b for a, x in by_count[red].items() for b, y in by_count[blue].items() if x >> gap & y)
+            repeats = repeats_in(night, red) + repeats_in(night, blue)
+            rank = (gap, is_rematch(night, red, blue), -benched, -pleased, repeats)
+            best = min(best or rank, rank)
+    return best
