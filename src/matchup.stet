@@ -35,9 +35,9 @@ fn best_matchup(night: Night, teams: Teams) -> Matchup? {
   for red in whole {
     for blue in whole {
       // Swapping colors changes no rank, so only red is tried with the first-listed player.
-      if red.is_apart_from(blue) and red.comes_before(blue) {
-        best = better(best, closest_matchup(night, teams, red, blue))
-      }
+      if not (red.is_apart_from(blue) and red.comes_before(blue)) { continue }
+      if best is some(kept) and rules_out(kept.rank, night, red, blue) { continue }
+      best = better(best, closest_matchup(night, teams, red, blue))
     }
   }
 
@@ -52,6 +52,13 @@ fn parts_nobody(night: Night, team: Team) -> Bool {
   }
 
   true
+}
+
+// Once the sides are level, most teams lose on turns alone, and their totals needn't be compared.
+fn rules_out(rank: Rank, night: Night, red: Team, blue: Team) -> Bool {
+  rank.gap == 0
+    and not rank.is_rematch
+    and rank.minus_streaks < -add_benched_streaks(night, sides_of(night, red, blue))
 }
 
 fn closest_matchup(night: Night, teams: Teams, red: Team, blue: Team) -> Matchup? {
