@@ -64,7 +64,7 @@ pub fn is_favorite(night: Night, ratings: Ratings, id: FriendId, role: RoleId) -
   friend = night.friends[id]
   if not friend.liked.is_empty() { return friend.liked.has(role) }
   for other, rating in ratings[id] {
-    if rating > ratings[id][role] and not friend.refused.has(other) { return false }
+    if rating > ratings[id][role] and not friend.refused.has(RoleId(other)) { return false }
   }
 
   not friend.refused.has(role)

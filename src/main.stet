@@ -180,10 +180,27 @@ fn pick_in_season(file: cli.File, save: Mention?, night: Night, past: [Score]) -
         and record == Record.of(name, picked.night, picked.places))
   }
 
-  claim if succeeds {
-    (last pick_sides(_, _) returned picked and picked == result)
-      and if save is not none { last save_night(_, _, _) returned true }
+  claim if succeeds and save is not none {
+    last save_night(_, _, _) returned true
+      and last pick_sides(_, _) returned picked
+      and picked == result
   }
+
+  claim if succeeds {
+    any pick_sides(asked, _) returned picked {
+      picked == result and any read_season(source, _, _) returned kept {
+        source == file and is_after(asked, night, kept, save)
+      }
+    }
+  }
+
+  claim if fails Failure.no_lineup(_) {
+    any outcome.decide(asked, _, _) failed _ {
+      any read_season(_, _, _) returned kept { is_after(asked, night, kept, save) }
+    }
+  }
+
+  claim io.printed() == "".bytes
 
   // If another run saves meanwhile, its night comes before this one, so this starts again.
   loop {
@@ -215,18 +232,23 @@ fn run(options: Options) {
   // It prints the report on the night in tonight's file, after any season, and nothing else.
   claim if succeeds {
     any read_night(file, _) returned night {
-      file == options.tonight and any pick_sides(asked, _) returned picked {
-        io.printed() == report.text(picked).bytes
-          and if options.season is none {
-            asked == night
-          } else {
-            any read_season(source, _, _) returned kept {
-              source == options.season and is_after(asked, night, kept, options.save)
-            }
+      file == options.tonight
+        and if options.season is none {
+          any pick_sides(asked, _) returned picked {
+            asked == night and io.printed() == report.text(picked).bytes
           }
-      }
+        } else {
+          any pick_in_season(source, save, asked, _) returned picked {
+            source == options.season
+              and save == options.save
+              and asked == night
+              and io.printed() == report.text(picked).bytes
+          }
+        }
     }
   }
+
+  claim before read_night(_, has_season) { has_season == (options.season is not none) }
 
   // That night's near misses and large parties have had their warnings.
   claim if succeeds {
@@ -253,6 +275,9 @@ fn run(options: Options) {
       }
     }
   }
+
+  // With --save, no lineup is printed until it's saved.
+  claim if options.save is not none and io.printed() != "".bytes { save_night returned true }
 
   // Without --save, no file is changed.
   claim if options.save is none { save_night never called }

@@ -2,13 +2,22 @@
 // would need a shape for each sum of streaks and each count of favorites, which takes minutes. Here
 // the two teams settle who sits out and who are teammates, and only their totals are left to
 // choose.
-import ./balance { Ratings, count_repeats, is_rematch, rates_everyone }
-import ./casting { Cast, Casting, Goal, Teams }
-import ./fairness { Rank, add_benched_streaks, is_as_fair }
-import ./lineup { Place, is_legal, starts_with_red }
-import ./night { Night }
+part proofs/matchup
+
+import ./balance {
+  Ratings, count_repeats, gap, is_rematch, old_teammates, rates_everyone, repeats, total,
+}
+import ./casting {
+  Cast, Casting, Goal, Teams, favorites_of, is_side, is_team_of, lists_cast, total_of,
+}
+import ./fairness { Rank, add_benched_streaks, benched_streaks, favorites, is_as_fair }
+import ./lineup {
+  Place, every_role_is_covered, is_legal, nobody_is_miscast, parties_stay_together, starts_with_red,
+}
+import ./night { Night, RoleId, Side, max_friends, opposite }
+import ./shape { legal_lineup_fills_room }
 import ./team { Team }
-import ./totals { closest_meeting }
+import ./totals { Total, closest_meeting }
 
 // Returns none if no lineup keeps the rules.
 pub fn fairest_lineup(night: Night, ratings: Ratings) -> List<Place>? {
@@ -21,30 +30,88 @@ pub fn fairest_lineup(night: Night, ratings: Ratings) -> List<Place>? {
     }
   }
 
+  prove every rival: List<Place> {
+    if is_legal(night, rival) { night.spare_friends() >= 0 }
+  } by {
+    legal_lineup_fills_room(night, rival)
+  }
+
   if night.spare_friends() < 0 { return none }
   casting = Casting.list(night, ratings)
-  best = try best_matchup(night, casting.teams)
-  lineup_of(casting.cast(best.red), casting.cast(best.blue))
+  found = best_matchup(night, casting.teams)
+  prove every rival: List<Place> {
+    if is_legal(night, rival) {
+      beats(found, night, rival, gap(ratings, rival), favorites(night, ratings, rival))
+    }
+  } by {
+    matchup_beats_lineup(found, casting.teams, night, ratings, rival)
+  }
+
+  best = try found
+  (red, blue) = (casting.cast(best.red), casting.cast(best.blue))
+  places = lineup_of(red, blue)
+  proof matchup_makes_lineup(best, casting.teams, night, ratings, places, red, blue)
+  places
 }
 
 data Matchup { red: Goal, blue: Goal, rank: Rank }
 
 fn best_matchup(night: Night, teams: Teams) -> Matchup? {
+  claim never panics
+  claim if result is some(best) { best.is_from(night, teams) }
+  claim beats_all(result, night, teams)
+
   whole = teams.keys().filter(team => parts_nobody(night, team))
   var best: Matchup? = none
-  for red in whole {
-    for blue in whole {
-      // Swapping colors changes no rank, so only red is tried with the first-listed player.
-      if not (red.is_apart_from(blue) and red.comes_before(blue)) { continue }
-      if best is some(kept) and rules_out(kept.rank, night, red, blue) { continue }
-      best = better(best, closest_matchup(night, teams, red, blue))
+  for done, red in whole {
+    invariant if best is some(kept) { kept.is_from(night, teams) }
+    invariant every first in whole[..done] {
+      every second in whole {
+        if may_meet(night, first, second) { beats_teams(best, night, teams, first, second) }
+      }
     }
+
+    best = best_against(night, teams, red, whole, best)
+  }
+
+  best
+}
+
+// Returns the best that this red team can do against these, unless that's no better than `so_far`.
+fn best_against(
+  night: Night,
+  teams: Teams,
+  red: Team,
+  whole: [Team],
+  so_far: Matchup?,
+) -> Matchup? {
+  proved require teams.has(red) and is_whole(night, red)
+  proved require every team in whole { teams.has(team) and is_whole(night, team) }
+  claim never panics
+  claim result == so_far or result is some(best) and best.is_from(night, teams)
+  claim if so_far is some(kept) { result is some(best) and best.rank <= kept.rank }
+  claim every blue in whole {
+    if may_meet(night, red, blue) { beats_teams(result, night, teams, red, blue) }
+  }
+
+  var best = so_far
+  for at, blue in whole {
+    invariant every each in whole[..at] {
+      if may_meet(night, red, each) { beats_teams(best, night, teams, red, each) }
+    }
+
+    // Swapping colors changes no rank, so only red is tried with the first-listed player.
+    if not (red.is_apart_from(blue) and red.comes_before(blue)) { continue }
+    if best is some(kept) and rules_out(kept.rank, night, red, blue) { continue }
+    best = better(best, closest_matchup(night, teams, red, blue))
   }
 
   best
 }
 
 fn parts_nobody(night: Night, team: Team) -> Bool {
+  claim result == is_whole(night, team)
+
   for a, first in night.friends {
     for b, second in night.friends {
       if first.party == second.party and team.has(a) != team.has(b) { return false }
@@ -62,6 +129,11 @@ fn rules_out(rank: Rank, night: Night, red: Team, blue: Team) -> Bool {
 }
 
 fn closest_matchup(night: Night, teams: Teams, red: Team, blue: Team) -> Matchup? {
+  proved require teams.has(red) and teams.has(blue) and may_meet(night, red, blue)
+  claim never panics
+  claim if result is some(matchup) { matchup.is_from(night, teams) }
+  claim beats_teams(result, night, teams, red, blue)
+
   meeting = try closest_meeting(teams[red], teams[blue])
   sides = sides_of(night, red, blue)
   Matchup {

@@ -33,6 +33,8 @@ pub data Night { roles: List<Role>, friends: List<Friend>, has_season: Bool = fa
 
 // Whether turns on the bench and favorite roles count when lineups are compared.
 pub fn Night.weighs_fairness(self) -> Bool {
+  claim result == (@has_season or any friend in @friends { friend.liked.size > 0 })
+
   @has_season or @friends.any(friend => not friend.liked.is_empty())
 }
 

@@ -32,7 +32,7 @@ pub fn Totals.favorites_at(self, total: Int) -> Int? {
 
 // The team can have this total, with at least this many in a favorite role.
 pub spec fn Totals.reaches(self, total: Int, favorites: Int) -> Bool {
-  @favorites_at(total) is some(most) and favorites <= most
+  0 <= total <= max_total and @favorites_at(total) is some(most) and favorites <= most
 }
 
 // No entry is more than this many players could make, so there's room to add another's.
@@ -45,6 +45,10 @@ pub spec fn Totals.is_within(self, players: Int) -> Bool {
 // Adds the totals that a smaller team has once one more player joins it.
 pub fn Totals.add_joined(edit self, smaller: Totals, rating: Rating, is_favorite: Bool) {
   proved require smaller.is_within(max_side_size - 1)
+  claim every players in 0..max_side_size {
+    if smaller.is_within(players) and (old self).is_within(players + 1) { @is_within(players + 1) }
+  }
+
   claim every total: Int, favorites: Int {
     @reaches(total, favorites)
       == ((old self).reaches(total, favorites)
@@ -52,6 +56,12 @@ pub fn Totals.add_joined(edit self, smaller: Totals, rating: Rating, is_favorite
   }
 
   for total in 0..max_total + 1 - rating {
+    invariant every each: Int, favorites: Int {
+      @reaches(each, favorites)
+        == ((old self).reaches(each, favorites)
+          or each - rating < total and smaller.reaches(each - rating, favorites - Int(is_favorite)))
+    }
+
     count = smaller.most[total] else continue
     joined = count + u8(is_favorite)
     if @most[total + rating] is some(most) and most >= joined { continue }
@@ -79,6 +89,17 @@ pub spec fn outdoes(meeting: Meeting?, red: Totals, a: Int, blue: Totals, b: Int
     and (best.gap() < (a - b).abs() or best.gap() == (a - b).abs() and best.favorites() >= x + y)
 }
 
+spec fn is_last_before(last: Entry?, totals: Totals, end: Int) -> Bool {
+  (if last is some(entry) {
+    entry.total < end and totals.favorites_at(entry.total) == Int(entry.favorites)
+  })
+    and every total: Total {
+      if total < end and totals.favorites_at(total) is not none {
+        last is some(entry) and total <= entry.total
+      }
+    }
+}
+
 // Returns the two totals that are closest, and of those, two with the most favorites.
 pub fn closest_meeting(red: Totals, blue: Totals) -> Meeting? {
   claim if result is some(meeting) { meeting.is_from(red, blue) }
@@ -87,6 +108,12 @@ pub fn closest_meeting(red: Totals, blue: Totals) -> Meeting? {
   // Any two that are closest are neighbors in one rising sweep.
   var best: Meeting? = none, last_red: Entry? = none, last_blue: Entry? = none
   for total in 0..max_total + 1 {
+    invariant is_last_before(last_red, red, total) and is_last_before(last_blue, blue, total)
+    invariant if best is some(meeting) { meeting.is_from(red, blue) }
+    invariant every a: Total, b: Total {
+      if a < total and b < total { outdoes(best, red, a, blue, b) }
+    }
+
     if red.most[total] is none and blue.most[total] is none { continue }
     if red.most[total] is some(favorites) { last_red = Entry { total, favorites } }
     if blue.most[total] is some(favorites) { last_blue = Entry { total, favorites } }
