@@ -55,22 +55,15 @@ pub fn Casting.list(night: Night, ratings: Ratings) -> Casting {
   }
 
   for at, role in seats {
+    // The heart of the proof: every way to fill the seats so far is in the list.
     invariant every cast: List<RoleId?> {
       if fills(night, cast, seats[..at]) { lists_cast(teams, night, ratings, cast) }
     }
 
     invariant steps.size == at and is_start(list_before(steps, teams, 0)) and all_within(teams, at)
-    invariant every each, step in steps {
-      step.role == seats[each] and are_offers(step.offers, night, ratings, step.role)
-    }
-
-    invariant every each, step in steps {
-      all_have_sources(step.before, step.offers, list_before(steps, teams, each + 1))
-    }
 
     offers = offers_for(night, ratings, role)
     next = with_seat(teams, offers)
-    prove seats[..at + 1] == seats[..at] + [role]
     prove every cast: List<RoleId?> {
       if fills(night, cast, seats[..at + 1]) { lists_cast(next, night, ratings, cast) }
     } by {

@@ -64,7 +64,6 @@ fn best_matchup(night: Night, teams: Teams) -> Matchup? {
   whole = teams.keys().filter(team => parts_nobody(night, team))
   var best: Matchup? = none
   for done, red in whole {
-    invariant if best is some(kept) { kept.is_from(night, teams) }
     invariant every first in whole[..done] {
       every second in whole {
         if may_meet(night, first, second) { beats_teams(best, night, teams, first, second) }

@@ -56,12 +56,6 @@ pub fn Totals.add_joined(edit self, smaller: Totals, rating: Rating, is_favorite
   }
 
   for total in 0..max_total + 1 - rating {
-    invariant every each: Int, favorites: Int {
-      @reaches(each, favorites)
-        == ((old self).reaches(each, favorites)
-          or each - rating < total and smaller.reaches(each - rating, favorites - Int(is_favorite)))
-    }
-
     count = smaller.most[total] else continue
     joined = count + u8(is_favorite)
     if @most[total + rating] is some(most) and most >= joined { continue }
@@ -109,7 +103,6 @@ pub fn closest_meeting(red: Totals, blue: Totals) -> Meeting? {
   var best: Meeting? = none, last_red: Entry? = none, last_blue: Entry? = none
   for total in 0..max_total + 1 {
     invariant is_last_before(last_red, red, total) and is_last_before(last_blue, blue, total)
-    invariant if best is some(meeting) { meeting.is_from(red, blue) }
     invariant every a: Total, b: Total {
       if a < total and b < total { outdoes(best, red, a, blue, b) }
     }

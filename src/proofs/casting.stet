@@ -161,7 +161,6 @@ proof fn nobody_is_listed(teams: Teams, night: Night, ratings: Ratings, cast: [R
   claim lists_cast(teams, night, ratings, cast)
 
   prove every id in 0..cast.size { cast[id] is none }
-  prove total_of(ratings, cast) == 0 and favorites_of(night, ratings, cast) == 0
 }
 
 // Take out someone who has the last seat's role. The rest were listed, and this friend joined them.
