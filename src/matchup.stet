@@ -17,7 +17,7 @@ import ./lineup {
 import ./night { Night, RoleId, Side, max_friends, opposite }
 import ./shape { legal_lineup_fills_room }
 import ./team { Team }
-import ./totals { Total, closest_meeting }
+import ./totals { Total, closest_meeting, most_when_level }
 
 // Returns none if no lineup keeps the rules.
 pub fn fairest_lineup(night: Night, ratings: Ratings) -> List<Place>? {
@@ -101,7 +101,7 @@ fn best_against(
 
     // Swapping colors changes no rank, so only red is tried with the first-listed player.
     if not (red.is_apart_from(blue) and red.comes_before(blue)) { continue }
-    if best is some(kept) and rules_out(kept.rank, night, red, blue) { continue }
+    if best is some(kept) and rules_out(kept.rank, night, teams, red, blue) { continue }
     best = better(best, closest_matchup(night, teams, red, blue))
   }
 
@@ -120,11 +120,16 @@ fn parts_nobody(night: Night, team: Team) -> Bool {
   true
 }
 
-// Once the sides are level, most teams lose on turns alone, and their totals needn't be compared.
-fn rules_out(rank: Rank, night: Night, red: Team, blue: Team) -> Bool {
-  rank.gap == 0
-    and not rank.is_rematch
-    and rank.minus_streaks < -add_benched_streaks(night, sides_of(night, red, blue))
+// Once the sides are level, most teams lose on turns alone. The rest need equal totals to do
+// better, and those are quicker to look for than the closest.
+fn rules_out(rank: Rank, night: Night, teams: Teams, red: Team, blue: Team) -> Bool {
+  proved require teams.has(red) and teams.has(blue)
+
+  if rank.gap != 0 { return false }
+  streaks = add_benched_streaks(night, sides_of(night, red, blue))
+  if not rank.is_rematch and rank.minus_streaks < -streaks { return true }
+  most = most_when_level(teams[red], teams[blue]) else return true
+  rank <= rank_of(night, red, blue, 0, most)
 }
 
 fn closest_matchup(night: Night, teams: Teams, red: Team, blue: Team) -> Matchup? {
@@ -134,17 +139,21 @@ fn closest_matchup(night: Night, teams: Teams, red: Team, blue: Team) -> Matchup
   claim beats_teams(result, night, teams, red, blue)
 
   meeting = try closest_meeting(teams[red], teams[blue])
-  sides = sides_of(night, red, blue)
   Matchup {
     red: Goal { team: red, total: meeting.red.total, favorites: meeting.red.favorites },
     blue: Goal { team: blue, total: meeting.blue.total, favorites: meeting.blue.favorites },
-    rank: Rank {
-      gap: meeting.gap(),
-      is_rematch: is_rematch(night, sides),
-      minus_streaks: -add_benched_streaks(night, sides),
-      minus_favorites: -meeting.favorites(),
-      repeats: count_repeats(night, sides),
-    },
+    rank: rank_of(night, red, blue, meeting.gap(), meeting.favorites()),
+  }
+}
+
+fn rank_of(night: Night, red: Team, blue: Team, apart: Int, pleased: Size) -> Rank {
+  sides = sides_of(night, red, blue)
+  Rank {
+    gap: apart,
+    is_rematch: is_rematch(night, sides),
+    minus_streaks: -add_benched_streaks(night, sides),
+    minus_favorites: -pleased,
+    repeats: count_repeats(night, sides),
   }
 }
 

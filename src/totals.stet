@@ -121,3 +121,19 @@ pub fn closest_meeting(red: Totals, blue: Totals) -> Meeting? {
 
   best
 }
+
+// Returns the most favorites that the two teams can have with equal totals, if they have any.
+pub fn most_when_level(red: Totals, blue: Totals) -> Size? {
+  claim every total: Total {
+    if red.favorites_at(total) is some(a) and blue.favorites_at(total) is some(b) {
+      result is some(most) and a + b <= most
+    }
+  }
+
+  var most = -1
+  for total in 0..max_total + 1 {
+    if red.most[total] is some(a) and blue.most[total] is some(b) { most = max(most, Int(a) + b) }
+  }
+
+  Size.of(most)
+}

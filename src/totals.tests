@@ -32,6 +32,8 @@ test "the closest meeting is as close as any, and then has the most favorites" (
   all = red.flat_map(((a, x)) => blue.map(((b, y)) => ((a - b).abs(), -Int(x) - Int(y))))
   expect closest_meeting(one_of(red), one_of(blue)).map(best => (best.gap(), -best.favorites()))
     == all.min()
+  expect most_when_level(one_of(red), one_of(blue)).map(most => (0, -most))
+    == all.filter(each => each.0 == 0).min()
 }
 
 test "a tie on either side of a total goes to the favorite" {

@@ -70,14 +70,19 @@ def check_report(night, ratings, streaks, best, output):
     return {"night": "tonight", "red": red, "blue": blue, "out": out}
 
 
-def check(rng, night, season):
-    """Returns the night's best gap, or None if it has no lineup."""
+def write_files(rng, night, season):
+    """Returns the scores that it made up."""
     skill = {(name, role): rng.uniform(0, 100) for name in NAMES for role in night["roles"]}
     scores = [(*key, round(skill[key] + rng.uniform(-10, 10), 1)) for key in rng.choices(list(skill), k=1000)]
     Path("tonight.json").write_text(json.dumps(night))
     Path("scores.csv").write_text("name,role,score\n" + "".join("%s,%s,%s\n" % row for row in scores))
     Path("season.json").write_text(json.dumps(season))
+    return scores
 
+
+def check(rng, night, season):
+    """Returns the night's best gap, or None if it has no lineup."""
+    scores = write_files(rng, night, season)
     ratings = old_script.derive_ratings([friend["name"] for friend in night["friends"]], night["roles"], scores)
     streaks = {name: plain_model.streak_of(season, name) for name in ratings}
     night = {**night, "last_night": {side: season[-1][side] for side in ("red", "blue")}}
@@ -115,3 +120,8 @@ for _ in range(60):
 kinds = Counter("no lineup" if gap is None else "uneven" if gap else "even" for gap in gaps)
 print(kinds)
 assert all(kinds[kind] >= 5 for kind in ("no lineup", "uneven", "even"))
+
+# It's slowest if nobody has ever sat out, since no two teams then lose on turns. That's too slow for the model.
+write_files(rng, make_night(rng, NAMES, [1] * 5, 0), make_season(rng, 1000, 8))
+result, saved = save_tonight()
+assert result.returncode == 0 and result.stdout.count("(streak 1000)") == 6 and len(saved) == 1001
