@@ -6,6 +6,10 @@
   mended in the file.
 - **Can two nights have names that are alike,** such as `Mon` and `mon`, or `Mon` with a space after
   it? Taken as yes, since only a blank name is ruled out. So just the exact name redoes a night.
+- **What if the disk fails just after the season's file is replaced?** It can't then stay as it was,
+  and putting it back could lose another run's night. So it's saved again, and the run goes on. If that
+  fails too, the exit code is 3, with no lineup, and the message says that the night was written but
+  may not last.
 
 ## Rules that must always hold
 1. I play exactly once, or I'm named as sitting out.

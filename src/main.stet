@@ -108,7 +108,7 @@ fn read_season(file: cli.File, night: Night, may_be_missing: Bool) -> Kept {
 // Returns false, and saves nothing, if the file has changed since it was read.
 fn save_night(file: cli.File, kept: Kept, record: Record) -> Bool {
   claim before Snapshot.replace_if_unchanged(snapshot, path, contents, _) {
-    snapshot == kept.snapshot
+    (snapshot == kept.snapshot or snapshot.bytes is some(held) and held == contents)
       and path == file.path()
       and season.with_night(kept.nights, record) returns nights
       and contents == season.text(nights).bytes
@@ -116,10 +116,11 @@ fn save_night(file: cli.File, kept: Kept, record: Record) -> Bool {
 
   claim if succeeds and result { Snapshot.replace_if_unchanged returned _ }
 
-  nights = season.with_night(kept.nights, record)
-  kept.snapshot.replace_if_unchanged(file.path(), season.text(nights)) catch e {
+  text = season.text(season.with_night(kept.nights, record))
+  kept.snapshot.replace_if_unchanged(file.path(), text) catch e {
     if e.reason is :changed { return false }
-    fail unsaved(e)
+    if e.reason is not :other { fail unsaved(e) }
+    finish_saving(file, text, e)
   }
 
   if kept.nights.last()?.night == record.night {
@@ -127,6 +128,16 @@ fn save_night(file: cli.File, kept: Kept, record: Record) -> Bool {
   }
 
   true
+}
+
+// A failing disk can stop a save after the file has been replaced. Putting the old file back could
+// lose a night that another run has just saved, so this saves the new one again, to make it last.
+fn finish_saving(file: cli.File, text: Str, error: io.Error) {
+  now = file_changes.snapshot(file.path()) catch _ { fail unsaved(error) }
+  if not (now.bytes is some(held) and held == text.bytes) { fail unsaved(error) }
+  now.replace_if_unchanged(file.path(), text) catch e {
+    fail Failure.broke("the night was written, but may not last, so please redo it: {e}")
+  }
 }
 
 fn pick_sides(night: Night, past: [Score]) -> Outcome {

@@ -794,6 +794,35 @@ test "a season in a folder that isn't there can't be written" with scenarios {
 
 const save_as = "night.json level.csv --season season.json --save "
 
+test "wherever the disk fails once, the night is both saved and printed, or neither"
+    with scenarios {
+  (has_file, name) = each((false, "Wed"), (true, "Wed"), (true, "Tue"))
+  with_tool(() => {
+    if has_file { write_file("season.json", two_nights) }
+    _ = run_in_season(three_players)
+    before = read_file("season.json")
+    changes_that_work = each(0..8)
+    scenarios.main_host().edit_disk((edit disk) => disk.failing_changes = [changes_that_work])
+    result = run_command(save_as + name)
+    is_saved = read_file("season.json") != before
+    expect result.exit_code == if is_saved { 0 } else { 3 }
+    expect result.stdout.starts_with("Red") == is_saved
+    expect result.stderr.contains("replaced") == (is_saved and name == "Tue")
+  })
+}
+
+test "a disk that gives out once the file is replaced isn't said to have left it" with scenarios {
+  with_tool(() => {
+    write_file("season.json", two_nights)
+    expect run_in_season(three_players).exit_code == 0
+    scenarios.main_host().edit_disk((edit disk) => disk.syncs_before_failure = 1)
+    result = run_command(save_as + "Wed")
+    expect result.exit_code == 3 and result.stdout == ""
+    expect result.stderr.starts_with("fair-sides: the night was written, but may not last, ")
+    expect read_file("season.json")?.count("night") == 3
+  })
+}
+
 test "a save that's killed or loses power leaves the old season or the new" with scenarios {
   with_tool(() => {
     write_file("season.json", two_nights)
