@@ -95,7 +95,7 @@ spec fn File.has_friend(self, name: Str) -> Bool {
 }
 
 // The night has the file's roles and friends, in its order, with their likes and their sides from
-// last night.
+// last night. Only a season gives them a streak.
 spec fn File.lists(self, night: Night) -> Bool {
   night.roles.size == @roles.size
     and night.friends.size == @friends.size
@@ -105,6 +105,7 @@ spec fn File.lists(self, night: Night) -> Bool {
     and (every id, entry in @friends {
       night.friends[id].name == entry.name
         and entry.is_liking(night.friends[id].liked, night.roles)
+        and night.friends[id].streak == 0
         and (night.friends[id].last_side == :red) == @last_night.red.has(entry.name)
         and (night.friends[id].last_side == :blue) == @last_night.blue.has(entry.name)
     })
