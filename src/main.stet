@@ -241,21 +241,22 @@ fn warn_of_large_parties(night: Night) {
 
 fn run(options: Options) {
   // It prints the report on the night in tonight's file, after any season, and nothing else.
-  claim if succeeds {
+  claim if succeeds and options.season is none {
     any read_night(file, _) returned night {
-      file == options.tonight
-        and if options.season is none {
-          any pick_sides(asked, _) returned picked {
-            asked == night and io.printed() == report.text(picked).bytes
-          }
-        } else {
-          any pick_in_season(source, save, asked, _) returned picked {
-            source == options.season
-              and save == options.save
-              and asked == night
-              and io.printed() == report.text(picked).bytes
-          }
-        }
+      file == options.tonight and any pick_sides(asked, _) returned picked {
+        asked == night and io.printed() == report.text(picked).bytes
+      }
+    }
+  }
+
+  claim if succeeds and options.season is not none {
+    any read_night(file, _) returned night {
+      file == options.tonight and any pick_in_season(source, save, asked, _) returned picked {
+        source == options.season
+          and save == options.save
+          and asked == night
+          and io.printed() == report.text(picked).bytes
+      }
     }
   }
 
