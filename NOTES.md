@@ -1,22 +1,18 @@
 # Notes
 
 ## Open questions
-- **Is a night that's being redone still checked?** Taken as yes, since the season's names follow the
-  rules "in every night". So if it was saved with `cy`, it can't be redone with `Cy` until that's
-  mended in the file.
-- **Can two nights have names that are alike,** such as `Mon` and `mon`, or `Mon` with a space after
-  it? Taken as yes, since only a blank name is ruled out. So just the exact name redoes a night.
-- **What if the disk fails just after the season's file is replaced?** It can't then stay as it was,
-  and putting it back could lose another run's night. So it's saved again, and the run goes on. If that
-  fails too, the exit code is 3, with no lineup, and the message says that the night was written but
-  may not last.
+- **May `--close-enough N` give a wider gap than a legal old draft's?** Taken as no. The ticket counts
+  every gap up to N as equally even, but SPEC.md and rule 5 promise never to do worse than a legal old
+  draft, and the ticket doesn't lift that. So if the old draft is legal and its gap is below N, only
+  gaps up to its own count as even. That can cost a favorite role or a turn on the bench, or bring back
+  last night's teams. An old draft that isn't legal limits nothing.
 
 ## Rules that must always hold
 1. I play exactly once, or I'm named as sitting out.
 2. Both sides have every role covered.
 3. I never get a role that I refused.
 4. If we asked to stay together, we do.
-5. The rating gap is never wider than in a legal old draft.
+5. The rating gap is never wider than in a legal old draft, even with `--close-enough`.
 6. We don't get last night's teams again when other teams would be just as even.
 7. We're only told that there's no lineup when there really is none.
 8. Two friends are never printed under the same name.
@@ -24,11 +20,14 @@
 10. If we sit out because our party is larger than a side, we're told so.
 11. We take turns: no lineup that's as even, other than a rematch, sits out a larger sum of streaks.
 12. Saving never loses or changes an earlier night, even if the run is killed partway.
-13. Redoing a night counts it once, and with the same files prints the same lineup.
+13. Redoing a night counts it once, and with the same files and options prints the same lineup.
+14. With `--close-enough N`, the gap is never wider than N, unless every legal lineup's is. Then we get
+    the narrowest.
 
 ## Other rules
-- Whoever makes the gap narrowest sits out, so even with a season, the same friend can sit out twice
+- Whoever makes the sides most even sits out, so even with a season, the same friend can sit out twice
   running.
+- With `--close-enough N`, "as even" in rules 6 and 11 takes in every gap up to N that rule 5 allows.
 - A friend may get any role that they haven't refused, even their weakest, whatever they like.
 - An empty `likes` lists no favorite, and an empty season is still a season.
 - Sitting out together is staying together.
@@ -47,6 +46,9 @@
 - In a season, nobody can be twice in one night, even in one list, and even if they haven't come
   tonight. A night's name can't be blank there either.
 - No name in tonight's file can be blank, or have a space at either end.
+- A night that's being redone is still checked. So if it was saved with `cy`, it can't be redone with
+  `Cy` until that's mended in the file.
+- Two nights may have names that are alike, such as `Mon` and `mon`. Just the exact name redoes a night.
 - If several names in last night's sides are alike friends', the error is about the first, red before
   blue. In a season, it's about the oldest such night, and `out` comes last.
 - Last night's sides, the season and the scores may name friends who haven't come. Their scores still
@@ -62,10 +64,13 @@
 - Swapping colors doesn't make last night's teams new, and sitting out together isn't being teammates.
   Only those who have come tonight count toward last night's teams.
 - A night is saved before its lineup is printed, so it stays saved if the output is lost.
+- If the disk fails just after the season's file is replaced, it's saved again, and the run goes on. If
+  that fails too, the exit code is 3, with no lineup, and the message says that the night was written
+  but may not last.
 - Saving lays the whole season out again, with a night on each line.
 - If another run saves to the season while this one is picking, this one picks again from the new file.
 - A season that's there but can't be read is bad input, even with `--save`.
-- If lineups are equally good by every rule, the same files always give the same one.
+- If lineups are equally good by every rule, the same files and options always give the same one.
 - If the old script ends Python itself, as with `sys.exit`, the command panics and exits with 101.
 - With too few friends for the roles, there's no lineup. The sides don't shrink to fit.
 - The old draft lets red pick first, and takes the highest rating left in a role that the side
