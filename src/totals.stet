@@ -137,3 +137,71 @@ pub fn most_when_level(red: Totals, blue: Totals) -> Size? {
 
   Size.of(most)
 }
+
+// How far a gap goes beyond those that count as even.
+pub fn excess(gap: Size, leeway: Total) -> Size { max(gap - leeway, 0) }
+
+// How two totals of the same two teams compare with another two. Less is better.
+fn Meeting.order(self, leeway: Total) -> (Int, Int, Int) {
+  (excess(@gap(), leeway), -@favorites(), @gap())
+}
+
+// A red team's best reply to each total that blue could have. It's worked out once, so that each of
+// the hundreds of blue teams then takes one pass, whatever the leeway.
+pub type Replies { leeway: Total, to: [Entry?; max_total + 1] }
+
+pub fn Replies.of(red: Totals, leeway: Total) -> Replies {
+  var replies = Replies { leeway, to: [none; max_total + 1] }
+
+  // Of the totals with as many favorites, the best reply is the nearest below or the nearest above.
+  for favorites in red.counts() {
+    var below: Entry? = none, above: Entry? = none
+    for total in 0..max_total + 1 {
+      if red.most[total] == favorites { below = Entry { total, favorites } }
+      if below is some(entry) { replies.offer(entry, total) }
+    }
+
+    for total in reverse 0..max_total + 1 {
+      if red.most[total] == favorites { above = Entry { total, favorites } }
+      if above is some(entry) { replies.offer(entry, total) }
+    }
+  }
+
+  replies
+}
+
+// Each number of favorites that one of the totals has.
+fn Totals.counts(self) -> List<u8> {
+  var counts = List<u8>()
+  for most in @most {
+    if most is some(count) { counts.push_unique(count) }
+  }
+
+  counts
+}
+
+// Blue's favorites add the same to either reply, so they're left out.
+fn Replies.offer(edit self, entry: Entry, total: Total) {
+  blue = Entry { total, favorites: 0 }
+  if @to[total] is some(kept)
+      and Meeting { red: kept, blue }.order(@leeway)
+        <= Meeting { red: entry, blue }.order(@leeway) {
+    return
+  }
+
+  @to[total] = entry
+}
+
+// Returns two totals that are as even as any, then have the most favorites, and then are closest.
+pub fn Replies.best_meeting(self, blue: Totals) -> Meeting? {
+  var best: Meeting? = none
+  for total in 0..max_total + 1 {
+    favorites = blue.most[total] else continue
+    red = @to[total] else continue
+    next = Meeting { red, blue: Entry { total, favorites } }
+    if best is some(kept) and kept.order(@leeway) <= next.order(@leeway) { continue }
+    best = next
+  }
+
+  best
+}

@@ -56,3 +56,23 @@ test "eight players can make the largest total" {
   expect closest_meeting(totals, Totals.of_nobody())
     == Meeting { red: Entry { total: 800, favorites: 8 }, blue: Entry { total: 0, favorites: 0 } }
 }
+
+test "the best meeting is as even as any, then has the most favorites, and then is closest" (
+  red: List<(Rating, Bool)>,
+  blue: List<(Rating, Bool)>,
+  leeway: Rating,
+) {
+  all = red.flat_map(((a, x)) => blue.map(((b, y)) => ((a - b).abs(), Int(x) + Int(y))))
+  even = all.filter(((gap, _)) => gap <= leeway)
+  expected = even.min_by(((gap, pleased)) => (-pleased, gap))
+    else all.min_by(((gap, pleased)) => (gap, -pleased))
+  found = Replies.of(one_of(red), leeway).best_meeting(one_of(blue))
+  expect found.map(best => (best.gap(), best.favorites())) == expected
+}
+
+test "a favorite on either side of a total is reached with just enough leeway" {
+  far = each(40, 60)
+  red = one_of([(49, false), (far, true), (51, false)])
+  expect Replies.of(red, 10).best_meeting(one_of([(50, false)]))?.red.total == far
+  expect Replies.of(red, 9).best_meeting(one_of([(50, false)]))?.red.total == 49
+}
