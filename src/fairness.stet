@@ -1,16 +1,31 @@
 // How lineups are compared when there's a season or a favorite role: even sides still come first,
-// and then turns on the bench and roles that friends like.
+// and then turns on the bench and roles that friends like. All gaps up to a *leeway* count as even.
 import ./balance { Ratings, gap, is_rematch, rates_everyone, repeats }
 import ./lineup { Place, has_known_roles }
 import ./night { FriendId, Night, RoleId }
 
 // Less is better, and the fields are compared in this order, so two of them are negated.
-pub data Rank { gap: Int, is_rematch: Bool, minus_streaks: Int, minus_favorites: Int, repeats: Int }
+pub data Rank {
+  excess: Int,  // How far the gap goes beyond the leeway.
+  is_rematch: Bool,
+  minus_streaks: Int,
+  minus_favorites: Int,
+  repeats: Int,
+  gap: Int,
+}
+
 pub Rank is Ordered
 
 // The lineup is at least as good as the rival, by the first rule that tells them apart.
-pub spec fn is_as_fair(night: Night, ratings: Ratings, places: [Place], rival: [Place]) -> Bool {
-  if gap(ratings, places) != gap(ratings, rival) {
+pub spec fn is_as_fair(
+  night: Night,
+  ratings: Ratings,
+  leeway: Int,
+  places: [Place],
+  rival: [Place],
+) -> Bool {
+  are_both_even = gap(ratings, places) <= leeway and gap(ratings, rival) <= leeway
+  if not are_both_even and gap(ratings, places) != gap(ratings, rival) {
     gap(ratings, places) < gap(ratings, rival)
   } else if is_rematch(night, places) != is_rematch(night, rival) {
     is_rematch(night, rival)
@@ -18,8 +33,10 @@ pub spec fn is_as_fair(night: Night, ratings: Ratings, places: [Place], rival: [
     benched_streaks(night, places) > benched_streaks(night, rival)
   } else if favorites(night, ratings, places) != favorites(night, ratings, rival) {
     favorites(night, ratings, places) > favorites(night, ratings, rival)
+  } else if repeats(night, places) != repeats(night, rival) {
+    repeats(night, places) < repeats(night, rival)
   } else {
-    repeats(night, places) <= repeats(night, rival)
+    gap(ratings, places) <= gap(ratings, rival)
   }
 }
 

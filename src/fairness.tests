@@ -33,10 +33,19 @@ test "favorites only count for those who play, and streaks for those who don't" 
 }
 
 test "each rule outranks all of those after it" {
-  best = Rank { gap: 0, is_rematch: false, minus_streaks: -9, minus_favorites: -9, repeats: 0 }
-  expect Rank { ..best, is_rematch: true, minus_streaks: 0 } < Rank { ..best, gap: 1 }
+  best = Rank {
+    excess: 0,
+    is_rematch: false,
+    minus_streaks: -9,
+    minus_favorites: -9,
+    repeats: 0,
+    gap: 0,
+  }
+
+  expect Rank { ..best, is_rematch: true, minus_streaks: 0 } < Rank { ..best, excess: 1 }
   expect Rank { ..best, minus_streaks: 0, minus_favorites: 0 } < Rank { ..best, is_rematch: true }
   expect Rank { ..best, minus_favorites: 0, repeats: 56 } < Rank { ..best, minus_streaks: -8 }
   expect Rank { ..best, repeats: 56 } < Rank { ..best, minus_favorites: -8 }
-  expect best < Rank { ..best, repeats: 1 }
+  expect Rank { ..best, gap: 800 } < Rank { ..best, repeats: 1 }
+  expect best < Rank { ..best, gap: 1 }
 }

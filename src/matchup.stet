@@ -17,16 +17,16 @@ import ./lineup {
 import ./night { Night, RoleId, Side, max_friends, opposite }
 import ./shape { legal_lineup_fills_room }
 import ./team { Team }
-import ./totals { Total, closest_meeting, most_when_level }
+import ./totals { Meeting, Replies, Total, excess }
 
 // Returns none if no lineup keeps the rules.
-pub fn fairest_lineup(night: Night, ratings: Ratings) -> List<Place>? {
+pub fn fairest_lineup(night: Night, ratings: Ratings, leeway: Total) -> List<Place>? {
   proved require rates_everyone(night, ratings)
   claim never panics
   claim if result is some(places) { is_legal(night, places) and starts_with_red(places) }
   claim every rival: List<Place> {
     if is_legal(night, rival) {
-      result is some(places) and is_as_fair(night, ratings, places, rival)
+      result is some(places) and is_as_fair(night, ratings, leeway, places, rival)
     }
   }
 
@@ -38,39 +38,39 @@ pub fn fairest_lineup(night: Night, ratings: Ratings) -> List<Place>? {
 
   if night.spare_friends() < 0 { return none }
   casting = Casting.list(night, ratings)
-  found = best_matchup(night, casting.teams)
+  found = best_matchup(night, leeway, casting.teams)
   prove every rival: List<Place> {
     if is_legal(night, rival) {
-      beats(found, night, rival, gap(ratings, rival), favorites(night, ratings, rival))
+      beats(found, night, leeway, rival, gap(ratings, rival), favorites(night, ratings, rival))
     }
   } by {
-    matchup_beats_lineup(found, casting.teams, night, ratings, rival)
+    matchup_beats_lineup(found, casting.teams, night, leeway, ratings, rival)
   }
 
   best = try found
   (red, blue) = (casting.cast(best.red), casting.cast(best.blue))
   places = lineup_of(red, blue)
-  proof matchup_makes_lineup(best, casting.teams, night, ratings, places, red, blue)
+  proof matchup_makes_lineup(best, casting.teams, night, leeway, ratings, places, red, blue)
   places
 }
 
 data Matchup { red: Goal, blue: Goal, rank: Rank }
 
-fn best_matchup(night: Night, teams: Teams) -> Matchup? {
+fn best_matchup(night: Night, leeway: Total, teams: Teams) -> Matchup? {
   claim never panics
-  claim if result is some(best) { best.is_from(night, teams) }
-  claim beats_all(result, night, teams)
+  claim if result is some(best) { best.is_from(night, leeway, teams) }
+  claim beats_all(result, night, leeway, teams)
 
   whole = teams.keys().filter(team => parts_nobody(night, team))
   var best: Matchup? = none
   for done, red in whole {
     invariant every first in whole[..done] {
       every second in whole {
-        if may_meet(night, first, second) { beats_teams(best, night, teams, first, second) }
+        if may_meet(night, first, second) { beats_teams(best, night, leeway, teams, first, second) }
       }
     }
 
-    best = best_against(night, teams, red, whole, best)
+    best = best_against(night, leeway, teams, red, whole, best)
   }
 
   best
@@ -79,6 +79,7 @@ fn best_matchup(night: Night, teams: Teams) -> Matchup? {
 // Returns the best that this red team can do against these, unless that's no better than `so_far`.
 fn best_against(
   night: Night,
+  leeway: Total,
   teams: Teams,
   red: Team,
   whole: [Team],
@@ -87,22 +88,29 @@ fn best_against(
   proved require teams.has(red) and is_whole(night, red)
   proved require every team in whole { teams.has(team) and is_whole(night, team) }
   claim never panics
-  claim result == so_far or result is some(best) and best.is_from(night, teams)
+  claim result == so_far or result is some(best) and best.is_from(night, leeway, teams)
   claim if so_far is some(kept) { result is some(best) and best.rank <= kept.rank }
   claim every blue in whole {
-    if may_meet(night, red, blue) { beats_teams(result, night, teams, red, blue) }
+    if may_meet(night, red, blue) { beats_teams(result, night, leeway, teams, red, blue) }
   }
 
+  // Swapping colors changes no rank, so only red is tried with the first-listed player.
+  rivals = whole
+    .filter(blue => red.is_apart_from(blue) and red.comes_before(blue))
+    .filter(blue => not (so_far is some(kept) and loses_on_turns(kept.rank, night, red, blue)))
+  if rivals.is_empty() { return so_far }
+
+  replies = Replies.of(teams[red], leeway)
   var best = so_far
-  for at, blue in whole {
-    invariant every each in whole[..at] {
-      if may_meet(night, red, each) { beats_teams(best, night, teams, red, each) }
+  for at, blue in rivals {
+    invariant every each in rivals[..at] { beats_teams(best, night, leeway, teams, red, each) }
+
+    meeting = replies.best_meeting(teams[blue]) else continue
+    if best is some(kept) and kept.rank <= rank_at_best(night, leeway, red, blue, meeting) {
+      continue
     }
 
-    // Swapping colors changes no rank, so only red is tried with the first-listed player.
-    if not (red.is_apart_from(blue) and red.comes_before(blue)) { continue }
-    if best is some(kept) and rules_out(kept.rank, night, teams, red, blue) { continue }
-    best = better(best, closest_matchup(night, teams, red, blue))
+    best = better(best, matchup_of(night, leeway, red, blue, meeting))
   }
 
   best
@@ -120,40 +128,35 @@ fn parts_nobody(night: Night, team: Team) -> Bool {
   true
 }
 
-// Once the sides are level, most teams lose on turns alone. The rest need equal totals to do
-// better, and those are quicker to look for than the closest.
-fn rules_out(rank: Rank, night: Night, teams: Teams, red: Team, blue: Team) -> Bool {
-  proved require teams.has(red) and teams.has(blue)
-
-  if rank.gap != 0 { return false }
-  streaks = add_benched_streaks(night, sides_of(night, red, blue))
-  if not rank.is_rematch and rank.minus_streaks < -streaks { return true }
-  most = most_when_level(teams[red], teams[blue]) else return true
-  rank <= rank_of(night, red, blue, 0, most)
+// Once the sides are even, most teams lose on turns alone, whatever their totals.
+fn loses_on_turns(rank: Rank, night: Night, red: Team, blue: Team) -> Bool {
+  rank.excess == 0
+    and not rank.is_rematch
+    and rank.minus_streaks < -add_benched_streaks(night, sides_of(night, red, blue))
 }
 
-fn closest_matchup(night: Night, teams: Teams, red: Team, blue: Team) -> Matchup? {
-  proved require teams.has(red) and teams.has(blue) and may_meet(night, red, blue)
-  claim never panics
-  claim if result is some(matchup) { matchup.is_from(night, teams) }
-  claim beats_teams(result, night, teams, red, blue)
-
-  meeting = try closest_meeting(teams[red], teams[blue])
-  Matchup {
-    red: Goal { team: red, total: meeting.red.total, favorites: meeting.red.favorites },
-    blue: Goal { team: blue, total: meeting.blue.total, favorites: meeting.blue.favorites },
-    rank: rank_of(night, red, blue, meeting.gap(), meeting.favorites()),
+// The teams' rank if they repeated nothing of last night, which is slower to look into.
+fn rank_at_best(night: Night, leeway: Total, red: Team, blue: Team, meeting: Meeting) -> Rank {
+  Rank {
+    excess: excess(meeting.gap(), leeway),
+    is_rematch: false,
+    minus_streaks: -add_benched_streaks(night, sides_of(night, red, blue)),
+    minus_favorites: -meeting.favorites(),
+    repeats: 0,
+    gap: meeting.gap(),
   }
 }
 
-fn rank_of(night: Night, red: Team, blue: Team, apart: Int, pleased: Size) -> Rank {
+fn matchup_of(night: Night, leeway: Total, red: Team, blue: Team, meeting: Meeting) -> Matchup {
   sides = sides_of(night, red, blue)
-  Rank {
-    gap: apart,
-    is_rematch: is_rematch(night, sides),
-    minus_streaks: -add_benched_streaks(night, sides),
-    minus_favorites: -pleased,
-    repeats: count_repeats(night, sides),
+  Matchup {
+    red: Goal { team: red, total: meeting.red.total, favorites: meeting.red.favorites },
+    blue: Goal { team: blue, total: meeting.blue.total, favorites: meeting.blue.favorites },
+    rank: Rank {
+      ..rank_at_best(night, leeway, red, blue, meeting),
+      is_rematch: is_rematch(night, sides),
+      repeats: count_repeats(night, sides),
+    },
   }
 }
 
@@ -165,9 +168,8 @@ fn sides_of(night: Night, red: Team, blue: Team) -> List<Place> {
 }
 
 // The first wins a tie.
-fn better(first: Matchup?, second: Matchup?) -> Matchup? {
-  (some(a), some(b)) = (first, second) else return (first else second)
-  if a.rank <= b.rank { a } else { b }
+fn better(first: Matchup?, second: Matchup) -> Matchup {
+  if first is some(kept) and kept.rank <= second.rank { kept } else { second }
 }
 
 fn lineup_of(red: Cast, blue: Cast) -> List<Place> {

@@ -2,8 +2,10 @@ import random
 import ./model { all_seats, each_lineup, judge, small_night }
 import ./night { Friend, Role, Side }
 
-// The ticket's five rules, in its order, where less is better. It's none if a party is parted.
-fn model_rank(night: Night, ratings: Ratings, places: [Place]) -> (Int, Bool, Int, Int, Int)? {
+type ModelRank = (Int, Bool, Int, Int, Int, Int)
+
+// The tickets' rules, in their order, where less is better. It's none if a party is parted.
+fn model_rank(night: Night, ratings: Ratings, leeway: Int, places: [Place]) -> ModelRank? {
   (gap, pairs, is_same_match) = try judge(night, ratings, places)
   var streaks = 0, pleased = 0
   for id, friend in night.friends {
@@ -21,22 +23,22 @@ fn model_rank(night: Night, ratings: Ratings, places: [Place]) -> (Int, Bool, In
     pleased += Int(is_pleased)
   }
 
-  (gap, is_same_match, -streaks, -pleased, pairs)
+  (if gap <= leeway { 0 } else { gap }, is_same_match, -streaks, -pleased, pairs, gap)
 }
 
-fn expect_fairest(night: Night, ratings: Ratings) {
-  found = fairest_lineup(night, ratings)
+fn expect_fairest(night: Night, ratings: Ratings, leeway: Total) {
+  found = fairest_lineup(night, ratings, leeway)
   var places = List.filled(night.friends.size, Place.sits_out)
-  var best: (Int, Bool, Int, Int, Int)? = none, is_listed = false
+  var best: ModelRank? = none, is_listed = false
   each_lineup(night, all_seats(night), edit places, lineup => {
-    rank = model_rank(night, ratings, lineup) else return
+    rank = model_rank(night, ratings, leeway, lineup) else return
     if best is none or best is some(least) and rank < least { best = rank }
     if found is some(chosen) and chosen == lineup { is_listed = true }
   })
 
   expect is_listed == (best is not none)
   chosen = found else return
-  expect model_rank(night, ratings, chosen) == best
+  expect model_rank(night, ratings, leeway, chosen) == best
   expect chosen.first_where(place => place != :sits_out) is some(:plays(:red, _))
 }
 
@@ -54,15 +56,17 @@ fn small_season_night(seed: u64) -> (Night, Ratings) {
   (night, ratings)
 }
 
-test "the fairest lineup agrees with trying every lineup" (seed: u64) {
+test "the fairest lineup agrees with trying every lineup" (seed: u64, leeway: Total) {
   (night, ratings) = small_season_night(seed)
-  expect_fairest(night, ratings)
+  expect_fairest(night, ratings, 0)
+  expect_fairest(night, ratings, leeway)
 }
 
 test "it agrees on a fixed mix of possible and impossible nights" {
   for seed in 0..200 {
     (night, ratings) = small_season_night(u64(seed))
-    expect_fairest(night, ratings)
+    expect_fairest(night, ratings, 0)
+    expect_fairest(night, ratings, [1, 10, 24, 25, 50, 100, 800][seed % 7])
   }
 }
 
@@ -75,10 +79,12 @@ test "the longest streak only keeps playing to avoid a wider gap or a rematch" {
 
   first_two: List<Place> = [:plays(:red, 0), :plays(:blue, 0), :sits_out]
   outer_two: List<Place> = [:plays(:red, 0), :sits_out, :plays(:blue, 0)]
-  expect fairest_lineup(night, [[50], [50], [50]]) == first_two
-  expect fairest_lineup(night, [[50], [51], [50]]) == outer_two
+  expect fairest_lineup(night, [[50], [50], [50]], 0) == first_two
+  expect fairest_lineup(night, [[50], [51], [50]], 0) == outer_two
+  expect fairest_lineup(night, [[50], [51], [50]], 1) == first_two
 
   for id, edit friend in night.friends { friend.last_side = last_sides[id] }
-  expect fairest_lineup(night, [[50], [50], [50]]) == outer_two
-  expect fairest_lineup(night, [[50], [50], [51]]) == first_two
+  expect fairest_lineup(night, [[50], [50], [50]], 0) == outer_two
+  expect fairest_lineup(night, [[50], [50], [51]], 0) == first_two
+  expect fairest_lineup(night, [[50], [50], [51]], 1) == outer_two
 }

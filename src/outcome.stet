@@ -81,7 +81,7 @@ pub fn decide(night: Night, ratings: Ratings, old_places: [Place]) -> Outcome {
       succeeds
         and result.cost.gap <= gap(ratings, rival)
         and if night.weighs_fairness() {
-          is_as_fair(night, ratings, result.places, rival)
+          is_as_fair(night, ratings, 0, result.places, rival)
         } else {
           result.cost.gap < gap(ratings, rival) or result.cost.repeats <= repeats(night, rival)
         }
@@ -106,7 +106,7 @@ pub fn decide(night: Night, ratings: Ratings, old_places: [Place]) -> Outcome {
   claim if succeeds and night.weighs_fairness() { lineup.starts_with_red(result.places) }
 
   found = if night.weighs_fairness() {
-    matchup.fairest_lineup(night, ratings)
+    matchup.fairest_lineup(night, ratings, 0)
   } else {
     search.best_lineup(night, ratings)
   }

@@ -25,6 +25,8 @@ test "each total keeps the most favorites that make it" (
   for total in -1..=max_total + 1 { expect totals.favorites_at(total) == expected.get(total) }
 }
 
+fn closest_meeting(red: Totals, blue: Totals) -> Meeting? { Replies.of(red, 0).best_meeting(blue) }
+
 test "the closest meeting is as close as any, and then has the most favorites" (
   red: List<(Rating, Bool)>,
   blue: List<(Rating, Bool)>,
@@ -32,8 +34,6 @@ test "the closest meeting is as close as any, and then has the most favorites" (
   all = red.flat_map(((a, x)) => blue.map(((b, y)) => ((a - b).abs(), -Int(x) - Int(y))))
   expect closest_meeting(one_of(red), one_of(blue)).map(best => (best.gap(), -best.favorites()))
     == all.min()
-  expect most_when_level(one_of(red), one_of(blue)).map(most => (0, -most))
-    == all.filter(each => each.0 == 0).min()
 }
 
 test "a tie on either side of a total goes to the favorite" {

@@ -35,13 +35,14 @@ spec fn may_meet(night: Night, red: Team, blue: Team) -> Bool {
 }
 
 // Its goals are listed, its teams may meet, and its rank is theirs.
-spec fn Matchup.is_from(self, night: Night, teams: Teams) -> Bool {
+spec fn Matchup.is_from(self, night: Night, leeway: Int, teams: Teams) -> Bool {
   @red.is_in(teams)
     and @blue.is_in(teams)
     and @red.favorites >= 0
     and @blue.favorites >= 0
     and may_meet(night, @red.team, @blue.team)
     and @rank.gap == (@red.total - @blue.total).abs()
+    and @rank.excess == max(@rank.gap - leeway, 0)
     and @rank.minus_favorites == -(@red.favorites + @blue.favorites)
     and @rank.is_rematch == is_rematch(night, sides_of(night, @red.team, @blue.team))
     and @rank.minus_streaks == -benched_streaks(night, sides_of(night, @red.team, @blue.team))
@@ -49,36 +50,52 @@ spec fn Matchup.is_from(self, night: Night, teams: Teams) -> Bool {
 }
 
 // The matchup ranks no worse than a lineup with these sides, this gap and this many favorites.
-spec fn beats(matchup: Matchup?, night: Night, sides: [Place], gap: Int, favorites: Int) -> Bool {
+spec fn beats(
+  matchup: Matchup?,
+  night: Night,
+  leeway: Int,
+  sides: [Place],
+  gap: Int,
+  favorites: Int,
+) -> Bool {
   best = matchup else return false
   rank = best.rank
-  if rank.gap != gap {
-    rank.gap < gap
+  if rank.excess != max(gap - leeway, 0) {
+    rank.excess < max(gap - leeway, 0)
   } else if rank.is_rematch != is_rematch(night, sides) {
     not rank.is_rematch
   } else if -rank.minus_streaks != benched_streaks(night, sides) {
     -rank.minus_streaks > benched_streaks(night, sides)
   } else if -rank.minus_favorites != favorites {
     -rank.minus_favorites > favorites
+  } else if rank.repeats != repeats(night, sides) {
+    rank.repeats < repeats(night, sides)
   } else {
-    rank.repeats <= repeats(night, sides)
+    rank.gap <= gap
   }
 }
 
 // The matchup is at least as good as any that these two teams can make.
-spec fn beats_teams(matchup: Matchup?, night: Night, teams: Teams, red: Team, blue: Team) -> Bool {
+spec fn beats_teams(
+  matchup: Matchup?,
+  night: Night,
+  leeway: Int,
+  teams: Teams,
+  red: Team,
+  blue: Team,
+) -> Bool {
   (some(reds), some(blues)) = (teams.get(red), teams.get(blue)) else return true
   every a: Total, b: Total {
     if reds.favorites_at(a) is some(x) and blues.favorites_at(b) is some(y) {
-      beats(matchup, night, sides_of(night, red, blue), (a - b).abs(), x + y)
+      beats(matchup, night, leeway, sides_of(night, red, blue), (a - b).abs(), x + y)
     }
   }
 }
 
-spec fn beats_all(matchup: Matchup?, night: Night, teams: Teams) -> Bool {
+spec fn beats_all(matchup: Matchup?, night: Night, leeway: Int, teams: Teams) -> Bool {
   every red, _ in teams {
     every blue, _ in teams {
-      if may_meet(night, red, blue) { beats_teams(matchup, night, teams, red, blue) }
+      if may_meet(night, red, blue) { beats_teams(matchup, night, leeway, teams, red, blue) }
     }
   }
 }
@@ -134,12 +151,13 @@ proof fn matchup_makes_lineup(
   best: Matchup,
   teams: Teams,
   night: Night,
+  leeway: Int,
   ratings: Ratings,
   places: [Place],
   red: [RoleId?],
   blue: [RoleId?],
 ) {
-  require best.is_from(night, teams)
+  require best.is_from(night, leeway, teams)
   require best.red.is_met_by(night, ratings, red), best.blue.is_met_by(night, ratings, blue)
   require is_cast_of(red, places, :red), is_cast_of(blue, places, :blue)
   claim is_legal(night, places) and starts_with_red(places)
@@ -160,15 +178,16 @@ proof fn matchup_beats_lineup(
   best: Matchup?,
   teams: Teams,
   night: Night,
+  leeway: Int,
   ratings: Ratings,
   places: [Place],
 ) {
-  require is_legal(night, places), beats_all(best, night, teams)
+  require is_legal(night, places), beats_all(best, night, leeway, teams)
   require every cast: List<RoleId?> {
     if is_side(night, cast) { lists_cast(teams, night, ratings, cast) }
   }
 
-  claim beats(best, night, places, gap(ratings, places), favorites(night, ratings, places))
+  claim beats(best, night, leeway, places, gap(ratings, places), favorites(night, ratings, places))
 
   red = places.map(place => role_on(place, :red))
   blue = places.map(place => role_on(place, :blue))
@@ -181,7 +200,7 @@ proof fn matchup_beats_lineup(
           and is_team_of(second, blue)
           and first_totals.reaches(total_of(ratings, red), favorites_of(night, ratings, red))
           and second_totals.reaches(total_of(ratings, blue), favorites_of(night, ratings, blue)) {
-        beats(best, night, places, gap(ratings, places), favorites(night, ratings, places))
+        beats(best, night, leeway, places, gap(ratings, places), favorites(night, ratings, places))
       }
     }
   } by {
