@@ -1,5 +1,6 @@
-// How lineups are compared when there's a season or a favorite role: even sides still come first,
-// and then turns on the bench and roles that friends like. All gaps up to a *leeway* count as even.
+// How lineups are compared when there's a season, a favorite role or a gap that's close enough:
+// even sides still come first, and then turns on the bench and roles that friends like. Every gap
+// up to a leeway counts as equally even.
 import ./balance { Ratings, gap, is_rematch, rates_everyone, repeats }
 import ./lineup { Place, has_known_roles }
 import ./night { FriendId, Night, RoleId }

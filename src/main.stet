@@ -1,4 +1,4 @@
-// fair-sides TONIGHT SCORES [--season FILE [--save NAME]]
+// fair-sides TONIGHT SCORES [--season FILE [--save NAME]] [--close-enough N]
 //
 // Splits tonight's friends into two evenly matched sides, and prints them beside the old draft's
 // gap.
@@ -11,7 +11,7 @@ import scan
 import system
 import ./legacy { OldScript }
 import ./names { Mention }
-import ./night { Night }
+import ./night { CloseEnough, Night }
 import ./outcome { Outcome }
 import ./parties
 import ./report
@@ -21,14 +21,18 @@ import ./tonight
 
 // Splits friends into two evenly matched sides, with every role covered.
 data Options {
-  tonight: cli.File,  // a JSON file of the roles, the friends and their wishes
-  scores: cli.File,   // a CSV file of past games, with the columns name, role and score
-  season: cli.File?,  // a JSON file of past nights, for taking turns on the bench
-  save: Mention?,     // add tonight's lineup to the season, under this name
+  tonight: cli.File,           // a JSON file of the roles, the friends and their wishes
+  scores: cli.File,            // a CSV file of past games, with the columns name, role and score
+  season: cli.File?,           // a JSON file of past nights, for taking turns on the bench
+  save: Mention?,              // add tonight's lineup to the season, under this name
+  close_enough: CloseEnough?,  // count every rating gap up to N as equally even
 } where save is none or season is not none, "--save needs --season"
 
 Options is cli.Cli {
-  tonight as "TONIGHT", scores as "SCORES", save as "--save NAME"
+  tonight as "TONIGHT",
+  scores as "SCORES",
+  save as "--save NAME",
+  close_enough as "--close-enough N"
 }
 
 // The ways that a run can fail. Each one holds the message for the user.
@@ -40,15 +44,17 @@ fn read_text(file: cli.File) -> Text {
   io.read_text(file.path()) catch e { fail Failure.bad_input("{e}") }
 }
 
-fn read_night(file: cli.File, has_season: Bool) -> Night {
+fn read_night(file: cli.File, has_season: Bool, close_enough: CloseEnough?) -> Night {
   claim if succeeds {
     any io.read_text(path, _) returned source {
-      path == file.path() and tonight.read(source, has_season) returns night and night == result
+      path == file.path()
+        and tonight.read(source, has_season, close_enough) returns night
+        and night == result
     }
   }
 
   source = read_text(file)
-  tonight.read(source, has_season) catch e {
+  tonight.read(source, has_season, close_enough) catch e {
     fail Failure.bad_input(match e {
       json.Error(error) if error.offset is some(at) =>
         "{file}:{scan.position(source, at).line}: {error}"
@@ -242,7 +248,7 @@ fn warn_of_large_parties(night: Night) {
 fn run(options: Options) {
   // It prints the report on the night in tonight's file, after any season, and nothing else.
   claim if succeeds and options.season is none {
-    any read_night(file, _) returned night {
+    any read_night(file, _, _) returned night {
       file == options.tonight and any pick_sides(asked, _) returned picked {
         asked == night and io.printed() == report.text(picked).bytes
       }
@@ -250,7 +256,7 @@ fn run(options: Options) {
   }
 
   claim if succeeds and options.season is not none {
-    any read_night(file, _) returned night {
+    any read_night(file, _, _) returned night {
       file == options.tonight and any pick_in_season(source, save, asked, _) returned picked {
         source == options.season
           and save == options.save
@@ -260,11 +266,13 @@ fn run(options: Options) {
     }
   }
 
-  claim before read_night(_, has_season) { has_season == (options.season is not none) }
+  claim before read_night(_, has_season, close_enough) {
+    has_season == (options.season is not none) and close_enough == options.close_enough
+  }
 
   // That night's near misses and large parties have had their warnings.
   claim if succeeds {
-    any read_night(file, _) returned night {
+    any read_night(file, _, _) returned night {
       file == options.tonight
         and (any warn_of_large_parties(asked) returned _ { asked == night })
         and any read_scores(scores_file) returned sheet {
@@ -277,7 +285,7 @@ fn run(options: Options) {
 
   // There's only "no lineup" if the search said so of that night, and then no sides are printed.
   claim if fails Failure.no_lineup(_) {
-    io.printed() == "".bytes and any read_night(file, _) returned night {
+    io.printed() == "".bytes and any read_night(file, _, _) returned night {
       file == options.tonight and any outcome.decide(asked, _, _) failed _ {
         if options.season is none {
           asked == night
@@ -295,7 +303,11 @@ fn run(options: Options) {
   claim if options.save is none { save_night never called }
   claim never uses files except [files.read, save_night]
 
-  night = read_night(options.tonight, has_season: options.season is not none)
+  night = read_night(
+    options.tonight,
+    has_season: options.season is not none,
+    close_enough: options.close_enough,
+  )
   past = read_scores(options.scores)
   for name in scores.never_scored(night, past.rows) {
     Log.line("fair-sides: no past scores for {name}, so those ratings are a guess")

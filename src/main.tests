@@ -838,3 +838,198 @@ test "two saves at once are as if one came after the other" with scenarios {
     scenarios.check_concurrent(save_as + "Wed", save_as + each("Tue", "Wed", "Thu"))
   })
 }
+
+fn run_close_enough(night: Str, sheet: Str, options: Str) -> CommandResult {
+  write_file("night.json", night)
+  write_file("past.csv", "name,role,score\n{sheet}")
+  run_command("night.json past.csv --close-enough {options}")
+}
+
+const two_roles = `
+  {"roles": {"tank": 1, "healer": 1},
+   "friends": [{"name": "Ann"}, {"name": "Bo"}, {"name": "Cy"}, {"name": "Di"}]}
+  `
+
+const one_star = "Ann,player,1\nBo,player,1\nCy,player,9\n"
+
+test "a gap that's just close enough buys favorite roles" with scenarios {
+  sheet = "Ann,tank,4\nBo,tank,3\nCy,tank,9\nDi,tank,8\n"
+    + "Ann,healer,2\nBo,healer,2\nCy,healer,6\nDi,healer,9\n"
+  pleased = """
+    Red, rated 113
+      tank    Ann  44
+      healer  Di   69
+
+    Blue, rated 107
+      tank    Cy  69
+      healer  Bo  38
+
+    Rating gap: 6
+    Old draft's gap: 7
+    In a favorite role: 4 of 4
+
+    """
+  level = """
+    Red, rated 100
+      tank    Ann  44
+      healer  Cy   56
+
+    Blue, rated 100
+      tank    Bo  31
+      healer  Di  69
+
+    Rating gap: 0
+    Old draft's gap: 7
+    In a favorite role: 2 of 4
+
+    """
+  with_tool(() => {
+    expect run_close_enough(two_roles, sheet, "6") == CommandResult { stdout: pleased }
+    expect run_close_enough(two_roles, sheet, each("5", "0")) == CommandResult { stdout: level }
+  })
+}
+
+test "a gap that's close enough lets us take turns, and isn't saved" with scenarios {
+  first = """
+    Red, rated 42
+      player  Bo  42
+
+    Blue, rated 67
+      player  Cy  67
+
+    Sitting out
+      Ann (streak 2)
+
+    Rating gap: 25
+    Old draft's gap: 25
+    Pairs of teammates repeated from last night: 0
+    In a favorite role: 2 of 2
+
+    """
+  next = """
+    Red, rated 42
+      player  Ann  42
+
+    Blue, rated 67
+      player  Cy  67
+
+    Sitting out
+      Bo (streak 2)
+
+    Rating gap: 25
+    Old draft's gap: 25
+    Pairs of teammates repeated from last night: 0
+    In a favorite role: 2 of 2
+
+    """
+  with_tool(() => {
+    write_file(
+      "season.json",
+      `
+        [{"night": "2027-01-04", "red": ["Ann"], "blue": ["Di"], "out": ["Cy"]},
+         {"night": "2027-01-05", "red": ["Ann"], "blue": ["Bo"], "out": ["Cy"]}]
+        `,
+    )
+    options = "25 --season season.json"
+    expect run_close_enough(three_players, one_star, "{options} --save 2027-01-06")
+      == CommandResult { stdout: first }
+    saved = read_file("season.json") else panic("it was just saved")
+    expect saved.ends_with(
+      `{"night":"2027-01-06","red":["Bo"],"blue":["Cy"],"out":["Ann"]}` + "\n]\n"
+    )
+    expect run_close_enough(three_players, one_star, "{options} --save 2027-01-06").stdout == first
+    expect run_close_enough(three_players, one_star, options) == CommandResult { stdout: next }
+    expect run_command("night.json past.csv --season season.json").stdout
+      .contains("Rating gap: 0\n")
+  })
+}
+
+test "a gap that's close enough avoids last night's teams" with scenarios {
+  night = `
+    {"roles": {"player": 2}, "last_night": {"red": ["Ann", "Di"], "blue": ["Bo", "Cy"]},
+     "friends": [{"name": "Ann"}, {"name": "Bo"}, {"name": "Cy"}, {"name": "Di"}]}
+    `
+  expected = """
+    Red, rated 113
+      player  Ann  69
+      player  Cy   44
+
+    Blue, rated 87
+      player  Bo  56
+      player  Di  31
+
+    Rating gap: 26
+    Old draft's gap: 26
+    Pairs of teammates repeated from last night: 0
+    In a favorite role: 4 of 4
+
+    """
+  with_tool(() => {
+    expect run_close_enough(night, "Ann,player,9\nBo,player,7\nCy,player,5\nDi,player,1\n", "26")
+      == CommandResult { stdout: expected }
+  })
+}
+
+test "if no gap is close enough, the narrowest wins" with scenarios {
+  night = `
+    {"roles": {"tank": 1, "healer": 1},
+     "friends": [{"name": "Ann", "likes": ["healer"]}, {"name": "Bo", "likes": ["tank"]},
+       {"name": "Cy"}, {"name": "Di"}]}
+    `
+  sheet = "Ann,tank,2\nBo,tank,4\nCy,tank,2\nDi,tank,4\n"
+    + "Ann,healer,5\nBo,healer,5\nCy,healer,3\nDi,healer,2\n"
+  expected = """
+    Red, rated 100
+      tank    Ann  38
+      healer  Bo   62
+
+    Blue, rated 106
+      tank    Di  62
+      healer  Cy  44
+
+    Rating gap: 6
+    Old draft's gap: 18
+    In a favorite role: 2 of 4
+
+    """
+  with_tool(() => {
+    expect run_close_enough(night, sheet, "5") == CommandResult { stdout: expected }
+  })
+}
+
+test "if every gap is close enough, the narrowest breaks the last tie" with scenarios {
+  night = `
+    {"roles": {"player": 2}, "together": [["Ann", "Ed"]],
+     "friends": [{"name": "Ann"}, {"name": "Bo"}, {"name": "Cy"}, {"name": "Di"}, {"name": "Ed"}]}
+    `
+  sheet = "Ann,player,9\nBo,player,7\nCy,player,1\nDi,player,8\nEd,player,4\n"
+  expected = """
+    Red, rated 110
+      player  Ann  70
+      player  Ed   40
+
+    Blue, rated 110
+      player  Bo  50
+      player  Di  60
+
+    Sitting out
+      Cy
+
+    Rating gap: 0
+    Old draft's gap: 20 (not legal: it parts Ann and Ed)
+    In a favorite role: 4 of 4
+
+    """
+  with_tool(() => {
+    expect run_close_enough(night, sheet, "800") == CommandResult { stdout: expected }
+  })
+}
+
+test "--close-enough takes just a whole number from 0 to 800" with scenarios {
+  value = each("2.5", "-1", "801", "ten", "''", "1e2", "99999999999999999999", "")
+  with_tool(() => {
+    result = run_close_enough(three_players, one_star, value)
+    expect result.exit_code == 2 and result.stdout == ""
+    expect result.stderr.lines()[0].contains("--close-enough")
+  })
+}

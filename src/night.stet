@@ -28,14 +28,24 @@ pub data Friend {
   streak: Size = 0,         // The nights that they've played since they last sat out.
 }
 
-pub data Night { roles: List<Role>, friends: List<Friend>, has_season: Bool = false }
-  where roles.size <= max_side_size and friends.size <= max_friends
+// The widest gap that the friends count as even.
+pub type CloseEnough = Int where 0 <= it <= 800
+
+pub data Night {
+  roles: List<Role>,
+  friends: List<Friend>,
+  has_season: Bool = false,
+  close_enough: CloseEnough? = none,
+} where roles.size <= max_side_size and friends.size <= max_friends
 
 // Whether turns on the bench and favorite roles count when lineups are compared.
 pub fn Night.weighs_fairness(self) -> Bool {
-  claim result == (@has_season or any friend in @friends { friend.liked.size > 0 })
+  claim result
+    == (@has_season
+      or @close_enough is not none
+      or any friend in @friends { friend.liked.size > 0 })
 
-  @has_season or @friends.any(friend => not friend.liked.is_empty())
+  @has_season or @close_enough is not none or @friends.any(friend => not friend.liked.is_empty())
 }
 
 pub fn Night.side_size(self) -> Int { @roles.sum(role => role.seats) }

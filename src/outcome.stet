@@ -5,7 +5,7 @@ import ./balance { Cost, Ratings, gap, is_rematch, rates_everyone, repeats }
 import ./fairness { benched_streaks, favorites, is_as_fair }
 import ./lineup { Fault, Place, find_fault, has_known_roles, is_legal }
 import ./matchup
-import ./night { FriendId, Night, RoleId, Side }
+import ./night { CloseEnough, FriendId, Night, RoleId, Side }
 import ./parties { Party }
 import ./search
 
@@ -75,16 +75,25 @@ pub fn decide(night: Night, ratings: Ratings, old_places: [Place]) -> Outcome {
     result.night == night and result.ratings == ratings and result.old_places == old_places
   }
 
-  // The friends are only sent home if nothing works, and otherwise nothing works better.
+  // The friends are only sent home if nothing works, and otherwise nothing works better. No lineup
+  // can win by being wider than a legal old draft.
   claim every rival: List<Place> {
     if is_legal(night, rival) {
       succeeds
-        and result.cost.gap <= gap(ratings, rival)
         and if night.weighs_fairness() {
-          is_as_fair(night, ratings, 0, result.places, rival)
+          is_as_fair(night, ratings, night.close_enough else 0, result.places, rival)
+            or is_legal(night, old_places) and gap(ratings, rival) > gap(ratings, old_places)
         } else {
           result.cost.gap < gap(ratings, rival) or result.cost.repeats <= repeats(night, rival)
         }
+    }
+  }
+
+  // The gap is the narrowest that there is, unless it's one that they called close enough.
+  claim every rival: List<Place> {
+    if succeeds and is_legal(night, rival) {
+      result.cost.gap <= gap(ratings, rival)
+        or night.close_enough is some(widest) and result.cost.gap <= widest
     }
   }
 
@@ -105,8 +114,10 @@ pub fn decide(night: Night, ratings: Ratings, old_places: [Place]) -> Outcome {
 
   claim if succeeds and night.weighs_fairness() { lineup.starts_with_red(result.places) }
 
+  old_cost = balance.cost(night, ratings, old_places)
+  old_fault = find_fault(night, old_places)
   found = if night.weighs_fairness() {
-    matchup.fairest_lineup(night, ratings, 0)
+    matchup.fairest_lineup(night, ratings, leeway(night, old_cost.gap, old_fault))
   } else {
     search.best_lineup(night, ratings)
   }
@@ -127,9 +138,16 @@ pub fn decide(night: Night, ratings: Ratings, old_places: [Place]) -> Outcome {
     cost: balance.cost(night, ratings, places),
     favorites: fairness.count_favorites(night, ratings, places),
     old_places,
-    old_cost: balance.cost(night, ratings, old_places),
-    old_fault: find_fault(night, old_places),
+    old_cost,
+    old_fault,
   }
+}
+
+// The widest gap that counts as even. Whatever is close enough, it can't be wider than a legal old
+// draft's.
+fn leeway(night: Night, old_gap: Size, old_fault: Fault?) -> CloseEnough {
+  asked = night.close_enough else 0
+  if old_fault is none { min(asked, old_gap) } else { asked }
 }
 
 // Names a simple cause if there is one, so that the friends know what to change.

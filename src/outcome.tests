@@ -65,3 +65,27 @@ test "parties that each fit on a side aren't called too large" {
     List.filled(6, Place.sits_out),
   ) fails NoLineup.wishes_conflict
 }
+
+// Last night's teams have a gap of 0, and the only others have gaps of 60 and 80.
+fn after_level_night(close_enough: CloseEnough) -> Night {
+  var night = Night { ..duos, close_enough }
+  for id, edit friend in night.friends {
+    friend.last_side = if id is 0 | 3 { :red } else { :blue }
+  }
+
+  night
+}
+
+test "a gap that's close enough is still no wider than a legal old draft's" {
+  level: List<Place> = [:plays(:red, 0), :plays(:blue, 0), :plays(:blue, 0), :plays(:red, 0)]
+  night = after_level_night(each(60, 800))
+  expect decide(night, ratings, alternating).cost == Cost { gap: 60, repeats: 0, is_rematch: false }
+  expect decide(night, ratings, level).cost == Cost { gap: 0, repeats: 2, is_rematch: true }
+}
+
+test "an old draft that isn't legal doesn't narrow what's close enough" {
+  nobody = List.filled(4, Place.sits_out)
+  outcome = decide(after_level_night(60), ratings, nobody)
+  expect outcome.cost.gap == 60 and outcome.old_cost.gap == 0
+  expect decide(after_level_night(59), ratings, nobody).cost.gap == 0
+}

@@ -111,6 +111,7 @@ fn count_streak(nights: [Record], name: Str) -> Size {
 // The night has just gained each friend's streak, and their side on the season's last night.
 pub spec fn follows(after: Night, before: Night, nights: [Record]) -> Bool {
   after.has_season
+    and after.close_enough == before.close_enough
     and after.roles == before.roles
     and after.friends.size == before.friends.size
     and every id, friend in after.friends {

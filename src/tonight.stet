@@ -4,7 +4,9 @@ part proofs/tonight
 import json { Json }
 import ./lineup { Place, is_legal, every_role_is_covered, nobody_is_miscast, parties_stay_together }
 import ./names { Mention, Name, are_alike, near_misses, spelled_out }
-import ./night { Friend, FriendId, Night, Role, RoleId, Seats, Side, max_friends, max_side_size }
+import ./night {
+  CloseEnough, Friend, FriendId, Night, Role, RoleId, Seats, Side, max_friends, max_side_size,
+}
 import ./parties { grants, keeps_whole }
 
 data File is Json {
@@ -150,8 +152,11 @@ spec fn File.keeps_together(self, places: [Place]) -> Bool {
 
 // A file that makes sense is accepted, and no wish is lost or made up: a lineup is legal for the
 // night exactly if the file allows it.
-pub fn read(source: [u8], has_season: Bool = false) -> Night {
-  claim if succeeds { result.has_season == has_season }
+pub fn read(source: [u8], has_season: Bool = false, close_enough: CloseEnough? = none) -> Night {
+  claim if succeeds {
+    result.has_season == has_season and result.close_enough == close_enough
+  }
+
   claim if json.decode_strict<File>(source) returns file {
     succeeds == file.is_valid(has_season)
       and if succeeds {
@@ -160,12 +165,13 @@ pub fn read(source: [u8], has_season: Bool = false) -> Night {
       }
   }
 
-  night_of(json.decode_strict<File>(source), has_season)
+  night_of(json.decode_strict<File>(source), has_season, close_enough)
 }
 
-fn night_of(file: File, has_season: Bool) -> Night {
+fn night_of(file: File, has_season: Bool, close_enough: CloseEnough?) -> Night {
   claim succeeds == file.is_valid(has_season)
   claim if succeeds { file.lists(result) and result.has_season == has_season }
+  claim if succeeds { result.close_enough == close_enough }
   claim if succeeds {
     every places: List<Place> { is_legal(result, places) == file.allows(places) }
   }
@@ -192,7 +198,7 @@ fn night_of(file: File, has_season: Bool) -> Night {
   }
 
   file.check_spellings()
-  night = Night { roles, friends, has_season }
+  night = Night { roles, friends, has_season, close_enough }
   prove every places: List<Place> { is_legal(night, places) == file.allows(places) } by {
     same_rules(file, night, pairs, party_of, places)
   }
