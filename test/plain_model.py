@@ -98,8 +98,9 @@ def totals_by_favorites(night, ratings):
     return teams
 
 
-def best_rank(night, ratings, streaks):
-    """Returns the least (gap, is rematch, -streaks, -favorites, repeats), or None if there's no lineup."""
+def best_rank(night, ratings, streaks, close_enough, widest):
+    """Returns the least (gap unless it's close enough, is rematch, -streaks, -favorites, repeats, gap) of any
+    lineup whose gap is at most `widest`, or None if there isn't one."""
     names, totals, by_count = set(streaks), totals_by_team(night, ratings), totals_by_favorites(night, ratings)
     team_streaks = {team: sum(streaks[name] for name in team) for team in totals}
     everyone = sum(streaks.values())
@@ -108,13 +109,15 @@ def best_rank(night, ratings, streaks):
         for blue in map(frozenset, combinations(names - red, len(red))):
             if blue not in totals:
                 continue
-            gaps = range(1 + (best[0] if best else totals[red].bit_length()))
-            gap = next((gap for gap in gaps if totals[red] >> gap & totals[blue]), None)
             benched = everyone - team_streaks[red] - team_streaks[blue]
-            if gap is None or best and (gap, False, -benched) > best[:3]:
-                continue
-            pleased = max(a + b for a, x in by_count[red].items() for b, y in by_count[blue].items() if x >> gap & y)
-            repeats = repeats_in(night, red) + repeats_in(night, blue)
-            rank = (gap, is_rematch(night, red, blue), -benched, -pleased, repeats)
-            best = min(best or rank, rank)
+            for gap in range(1 + widest):
+                unevenness = 0 if gap <= close_enough else gap
+                if best and (unevenness, False, -benched) > best[:3]:
+                    break
+                if not totals[red] >> gap & totals[blue]:
+                    continue
+                pleased = max(a + b for a, x in by_count[red].items() for b, y in by_count[blue].items() if x >> gap & y)
+                repeats = repeats_in(night, red) + repeats_in(night, blue)
+                rank = (unevenness, is_rematch(night, red, blue), -benched, -pleased, repeats, gap)
+                best = min(best or rank, rank)
     return best
