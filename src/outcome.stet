@@ -145,7 +145,7 @@ pub fn decide(night: Night, ratings: Ratings, old_places: [Place]) -> Outcome {
 
 // The widest gap that counts as even. Whatever is close enough, it can't be wider than a legal old
 // draft's.
-fn leeway(night: Night, old_gap: Size, old_fault: Fault?) -> CloseEnough {
+fn leeway(night: Night, old_gap: Int, old_fault: Fault?) -> CloseEnough {
   asked = night.close_enough else 0
   if old_fault is none { min(asked, old_gap) } else { asked }
 }

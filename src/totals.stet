@@ -61,6 +61,12 @@ pub fn Totals.add_joined(edit self, smaller: Totals, rating: Rating, is_favorite
   }
 
   for total in smaller.lowest..smaller.highest + 1 {
+    invariant every each: Int, favorites: Int {
+      @reaches(each, favorites)
+        == ((old self).reaches(each, favorites)
+          or each - rating < total and smaller.reaches(each - rating, favorites - Int(is_favorite)))
+    }
+
     count = smaller.most[total] else continue
     joined = count + u8(is_favorite)
     if @most[total + rating] is some(most) and most >= joined { continue }
@@ -118,41 +124,103 @@ data Reply { entry: Entry, penalty: Int }
 
 // A red team's best reply to each total that blue could have. It's worked out once, so that each of
 // the hundreds of blue teams then takes one pass, whatever the leeway.
-pub type Replies { to: [Reply?; max_total + 1] }
+pub type Replies {
+  to: ByTotal,
+  // What it was worked out from, for the claims to name.
+  pub readonly red: ProofOnly<Totals>,
+  pub readonly leeway: ProofOnly<Total>,
+}
+  claim are_from(@to, @red, @leeway)
+  claim every own: Total, total: Total { has_weighed(@to, @red, @leeway, own, total) }
+
+type ByTotal = [Reply?; max_total + 1]
+
+// Each reply is one of red's entries, and has the right penalty.
+spec fn are_from(to: ByTotal, red: Totals, leeway: Total) -> Bool {
+  every total: Total {
+    if to[total] is some(reply) {
+      red.favorites_at(reply.entry.total) == Int(reply.entry.favorites)
+        and reply.penalty
+          == penalty((reply.entry.total - total).abs(), reply.entry.favorites, leeway)
+    }
+  }
+}
+
+// The reply to this total is at least as good as any entry that red has for its own.
+spec fn has_weighed(to: ByTotal, red: Totals, leeway: Total, own: Total, total: Total) -> Bool {
+  favorites = red.most[own] else return true
+  to[total] is some(reply) and reply.penalty <= penalty((own - total).abs(), favorites, leeway)
+}
 
 pub fn Replies.of(red: Totals, leeway: Total) -> Replies {
-  var replies = Replies { to: [none; max_total + 1] }
+  claim result.red == red and result.leeway == leeway
+
+  var to: ByTotal = [none; max_total + 1]
 
   // Each entry is offered upward and then downward, until one with as many favorites is nearer.
   for own in reverse red.lowest..red.highest + 1 {
+    invariant are_from(to, red, leeway)
+    invariant every a: Total, b: Total {
+      if own <= a <= b { has_weighed(to, red, leeway, a, b) }
+    }
+
     favorites = red.most[own] else continue
     for total in own..max_total + 1 {
+      invariant are_from(to, red, leeway)
+      invariant every a: Total, b: Total {
+        if own < a <= b or own == a <= b < total { has_weighed(to, red, leeway, a, b) }
+      }
+
       if total > own and red.most[total] is some(most) and most >= favorites { break }
-      replies.offer(Entry { total: own, favorites }, total, leeway)
+      offer(edit to[total], Entry { total: own, favorites }, total, leeway)
     }
   }
 
   for own in red.lowest..red.highest + 1 {
+    invariant are_from(to, red, leeway)
+    invariant every a: Total, b: Total {
+      if a <= b or a < own { has_weighed(to, red, leeway, a, b) }
+    }
+
     favorites = red.most[own] else continue
     for total in reverse 0..own {
+      invariant are_from(to, red, leeway)
+      invariant every a: Total, b: Total {
+        if a <= b or a < own or a == own and total <= b { has_weighed(to, red, leeway, a, b) }
+      }
+
       if red.most[total] is some(most) and most >= favorites { break }
-      replies.offer(Entry { total: own, favorites }, total, leeway)
+      offer(edit to[total], Entry { total: own, favorites }, total, leeway)
     }
   }
 
-  replies
+  Replies { to, red: proof_only(red), leeway: proof_only(leeway) }
 }
 
-fn Replies.offer(edit self, entry: Entry, total: Total, leeway: Total) {
+fn offer(edit best: Reply?, entry: Entry, total: Total, leeway: Total) {
   reply = Reply { entry, penalty: penalty((entry.total - total).abs(), entry.favorites, leeway) }
-  if @to[total] is some(kept) and kept.penalty <= reply.penalty { return }
-  @to[total] = reply
+  if best is some(kept) and kept.penalty <= reply.penalty { return }
+  best = reply
 }
 
 // Returns two totals that are as even as any, then have the most favorites, and then are closest.
 pub fn Replies.best_meeting(self, blue: Totals) -> Meeting? {
+  claim never panics
+  claim if result is some(meeting) { meeting.is_from(@red, blue) }
+  claim every a: Total, b: Total { outdoes(result, @leeway, @red, a, blue, b) }
+
   var best: Meeting? = none, least = Int.max_value()
   for total in blue.lowest..blue.highest + 1 {
+    invariant match best {
+      some(kept) =>
+        kept.is_from(@red, blue) and least == penalty(kept.gap(), kept.favorites(), @leeway)
+      none => least == Int.max_value()
+    }
+
+    invariant every a: Total, b: Total {
+      if b < total { outdoes(best, @leeway, @red, a, blue, b) }
+    }
+
     favorites = blue.most[total] else continue
     reply = @to[total] else continue
     next = reply.penalty - Int(favorites) * favorite_weight
