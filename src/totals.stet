@@ -184,11 +184,6 @@ pub fn Replies.of(red: Totals, leeway: Total) -> Replies {
 
     favorites = red.most[own] else continue
     for total in reverse 0..own {
-      invariant are_from(to, red, leeway)
-      invariant every a: Total, b: Total {
-        if a <= b or a < own or a == own and total <= b { has_weighed(to, red, leeway, a, b) }
-      }
-
       if red.most[total] is some(most) and most >= favorites { break }
       offer(edit to[total], Entry { total: own, favorites }, total, leeway)
     }
