@@ -1033,3 +1033,61 @@ test "--close-enough takes just a whole number from 0 to 800" with scenarios {
     expect result.stderr.lines()[0].contains("--close-enough")
   })
 }
+
+test "a role that I've never played isn't my favorite" with scenarios {
+  sheet = "Ann,tank,1\nBo,tank,9\nCy,tank,2\nDi,tank,8\nBo,healer,5\nDi,healer,5\n"
+  with_tool(() => {
+    expect run_close_enough(two_roles, sheet, "800").stdout.ends_with("favorite role: 2 of 4\n")
+  })
+}
+
+test "we get the roles that we've played, even if others are rated higher" with scenarios {
+  sheet = "Ann,tank,1\nBo,tank,8\nCy,tank,2\nDi,tank,9\nBo,healer,5\nDi,healer,4\n"
+    + "Gus,healer,1\nGus,healer,2\nGus,healer,3\n"
+  expected = """
+    Red, rated 101
+      tank    Ann  31
+      healer  Bo   70
+
+    Blue, rated 104
+      tank    Cy  44
+      healer  Di  60
+
+    Rating gap: 3
+    Old draft's gap: 5
+    In a favorite role: 3 of 4
+
+    """
+  with_tool(() => {
+    expect run_close_enough(two_roles, sheet, "800").stdout == expected
+  })
+}
+
+test "a role that I list counts unplayed, and so does any if I've played none" with scenarios {
+  night = `
+    {"roles": {"tank": 1, "healer": 1}, "together": [["Ann", "Bo"]],
+     "friends": [{"name": "Ann", "likes": ["healer"]}, {"name": "Bo"}, {"name": "Cy"},
+       {"name": "Di"}]}
+    `
+  expected = """
+    Red, rated 88
+      tank    Bo   38
+      healer  Ann  50
+
+    Blue, rated 88
+      tank    Di  50
+      healer  Cy  38
+
+    Rating gap: 0
+    Old draft's gap: 12 (not legal: it parts Ann and Bo)
+    In a favorite role: 4 of 4
+
+    """
+  with_tool(() => {
+    expect run_close_enough(night, "Ann,tank,9\nBo,tank,1\nCy,healer,1\nGus,healer,9\n", "800")
+      == CommandResult {
+        stdout: expected,
+        stderr: "fair-sides: no past scores for Di, so those ratings are a guess\n",
+      }
+  })
+}
