@@ -79,6 +79,13 @@ pub fn is_favorite(night: Night, ratings: Ratings, id: FriendId, role: RoleId) -
   proved require id < night.friends.size and role < night.roles.size
   claim result == likes(night, ratings, id, role)
 
+  // A role that I've neither played nor listed is never my favorite, unless I've played none that I
+  // accept.
+  spec me = night.friends[id]
+  claim if result and not me.played.has(role) and not me.liked.has(role) {
+    every other in 0..night.roles.size { not me.played.has(other) or me.refused.has(other) }
+  }
+
   friend = night.friends[id]
   if not friend.liked.is_empty() { return friend.liked.has(role) }
   for other, rating in ratings[id] {

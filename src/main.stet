@@ -68,6 +68,30 @@ fn read_scores(file: cli.File) -> Sheet {
   scores.read(source) catch e { fail Failure.bad_input("{file}: {e}") }
 }
 
+// Returns the night in tonight's file, with the roles that each friend has played, and the scores.
+fn read_files(options: Options) -> (Night, Sheet) {
+  claim if succeeds {
+    any read_night(file, has_season, close_enough) returned night {
+      file == options.tonight
+        and has_season == (options.season is not none)
+        and close_enough == options.close_enough
+        and scores.is_scored(result.0, night, result.1.rows)
+    }
+  }
+
+  claim if succeeds {
+    any read_scores(file) returned sheet { file == options.scores and identical(sheet, result.1) }
+  }
+
+  night = read_night(
+    options.tonight,
+    has_season: options.season is not none,
+    close_enough: options.close_enough,
+  )
+  past = read_scores(options.scores)
+  (scores.apply(past.rows, night), past)
+}
+
 // The season's file as it was read, and the nights in it.
 data Kept { snapshot: Snapshot, nights: List<Record> }
 
@@ -248,16 +272,16 @@ fn warn_of_large_parties(night: Night) {
 fn run(options: Options) {
   // It prints the report on the night in tonight's file, after any season, and nothing else.
   claim if succeeds and options.season is none {
-    any read_night(file, _, _) returned night {
-      file == options.tonight and any pick_sides(asked, _) returned picked {
+    any read_files(_) returned (night, _) {
+      any pick_sides(asked, _) returned picked {
         asked == night and io.printed() == report.text(picked).bytes
       }
     }
   }
 
   claim if succeeds and options.season is not none {
-    any read_night(file, _, _) returned night {
-      file == options.tonight and any pick_in_season(source, save, asked, _) returned picked {
+    any read_files(_) returned (night, _) {
+      any pick_in_season(source, save, asked, _) returned picked {
         source == options.season
           and save == options.save
           and asked == night
@@ -266,27 +290,22 @@ fn run(options: Options) {
     }
   }
 
-  claim before read_night(_, has_season, close_enough) {
-    has_season == (options.season is not none) and close_enough == options.close_enough
-  }
+  claim before read_files(given) { given == options }
 
   // That night's near misses and large parties have had their warnings.
   claim if succeeds {
-    any read_night(file, _, _) returned night {
-      file == options.tonight
-        and (any warn_of_large_parties(asked) returned _ { asked == night })
-        and any read_scores(scores_file) returned sheet {
-          scores_file == options.scores and any warn_of_near_misses(asked, given) returned _ {
-            asked == night and identical(given, sheet)
-          }
+    any read_files(_) returned (night, sheet) {
+      (any warn_of_large_parties(asked) returned _ { asked == night })
+        and any warn_of_near_misses(asked, given) returned _ {
+          asked == night and identical(given, sheet)
         }
     }
   }
 
   // There's only "no lineup" if the search said so of that night, and then no sides are printed.
   claim if fails Failure.no_lineup(_) {
-    io.printed() == "".bytes and any read_night(file, _, _) returned night {
-      file == options.tonight and any outcome.decide(asked, _, _) failed _ {
+    io.printed() == "".bytes and any read_files(_) returned (night, _) {
+      any outcome.decide(asked, _, _) failed _ {
         if options.season is none {
           asked == night
         } else {
@@ -303,12 +322,7 @@ fn run(options: Options) {
   claim if options.save is none { save_night never called }
   claim never uses files except [files.read, save_night]
 
-  night = read_night(
-    options.tonight,
-    has_season: options.season is not none,
-    close_enough: options.close_enough,
-  )
-  past = read_scores(options.scores)
+  (night, past) = read_files(options)
   for name in scores.never_scored(night, past.rows) {
     Log.line("fair-sides: no past scores for {name}, so those ratings are a guess")
   }

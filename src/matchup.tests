@@ -14,13 +14,10 @@ fn model_rank(night: Night, ratings: Ratings, leeway: Int, places: [Place]) -> M
       continue
     }
 
-    var top = 0
-    for each, rating in ratings[id] {
-      if not friend.refused.has(each) { top = max(top, rating) }
-    }
-
-    is_pleased = if friend.liked == [] { ratings[id][role] == top } else { friend.liked.has(role) }
-    pleased += Int(is_pleased)
+    known = friend.played.filter(each => not friend.refused.has(each))
+    top = known.map(each => ratings[id][each]).max()
+    is_best = known == [] or known.has(role) and ratings[id][role] == top
+    pleased += Int(if friend.liked == [] { is_best } else { friend.liked.has(role) })
   }
 
   (if gap <= leeway { 0 } else { gap }, is_same_match, -streaks, -pleased, pairs, gap)
@@ -50,6 +47,7 @@ fn small_season_night(seed: u64) -> (Night, Ratings) {
     friend.streak = rng.below(longest)
     for role in 0..plain.roles.size {
       if rng.below(3) == 0 and not friend.refused.has(role) { friend.liked.push(role) }
+      if rng.below(3) > 0 { friend.played.push(role) }
     }
   }
 

@@ -23,9 +23,10 @@ pub data Friend {
   name: Text,
   refused: List<RoleId> = [],
   liked: List<RoleId> = [],
-  party: FriendId,          // Friends who asked to stay together have the same party.
-  last_side: Side? = none,  // This is none if they didn't play last night.
-  streak: Size = 0,         // The nights that they've played since they last sat out.
+  played: List<RoleId> = [],  // The roles that they have a score in. Other ratings are a guess.
+  party: FriendId,            // Friends who asked to stay together have the same party.
+  last_side: Side? = none,    // This is none if they didn't play last night.
+  streak: Size = 0,           // The nights that they've played since they last sat out.
 }
 
 // The widest gap that the friends count as even.

@@ -1,7 +1,7 @@
 // Reads past scores, which are a CSV file with a row for each friend in each game.
 import csv
 import ./names { are_alike, near_misses, spelled_out }
-import ./night { Night }
+import ./night { Friend, Night, Role, RoleId, max_side_size }
 
 // A game's own units, where more is better.
 pub type Points = F64 where it.is_finite(), "has to be a finite number"
@@ -29,6 +29,48 @@ fn row_lines(text: Str) -> List<Size> {
   }
 
   lines
+}
+
+// The night has just gained the roles that each friend has a score in, under tonight's spellings.
+pub spec fn is_scored(after: Night, before: Night, past: [Score]) -> Bool {
+  Night { ..before, friends: after.friends } == after
+    and after.friends.size == before.friends.size
+    and every id, friend in after.friends {
+      Friend { ..before.friends[id], played: friend.played } == friend
+        and are_played(friend.played, friend.name, after.roles, past)
+    }
+}
+
+spec fn are_played(played: [RoleId], name: Str, roles: [Role], past: [Score]) -> Bool {
+  (every id in played { id < roles.size }) and every id, role in roles {
+    played.has(id) == any row in past { row.name == name and row.role == role.name }
+  }
+}
+
+pub fn apply(past: [Score], night: Night) -> Night {
+  claim is_scored(result, night, past)
+
+  friends = night.friends.map(friend => Friend {
+    ..friend,
+    played: roles_played(friend.name, night.roles, past),
+  })
+
+  Night { ..night, friends }
+}
+
+fn roles_played(name: Str, roles: [Role], past: [Score]) -> List<RoleId> {
+  require roles.size <= max_side_size
+  claim are_played(result, name, roles, past)
+
+  var played = List<RoleId>()
+  for row in past {
+    if row.name != name { continue }
+    for id, role in roles {
+      if row.role == role.name { played.push_unique(id) }
+    }
+  }
+
+  played
 }
 
 pub type Column = name | role

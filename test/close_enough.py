@@ -31,3 +31,9 @@ for _ in range(80):
 
 print(kinds)
 assert all(kinds[kind] >= 5 for kind in ("no lineup", "too wide", "close", "level"))
+
+# With few scores, most friends have a role that they've never played, and some have played none.
+for _ in range(30):
+    names = rng.sample(NAMES, rng.randint(6, 10))
+    night = make_night(rng, names, [1] * 3, rng.choice([0, 1.0]))
+    check(rng, night, make_season(rng, rng.randint(1, 5), 3), rng.choice([10, 800]), score_count=30)

@@ -70,10 +70,13 @@ def streak_of(season, name):
 
 
 def favorites_of(night, ratings):
+    """`night["played"]` has the (name, role) of each score."""
     favorites = {}
     for friend in night["friends"]:
-        willing = {role: rating for role, rating in ratings[friend["name"]].items() if role not in friend["refuses"]}
-        favorites[friend["name"]] = friend["likes"] or [role for role in willing if willing[role] == max(willing.values())]
+        name = friend["name"]
+        willing = [role for role in night["roles"] if role not in friend["refuses"]]
+        known = {role: ratings[name][role] for role in willing if (name, role) in night["played"]}
+        favorites[name] = friend["likes"] or [role for role in known if known[role] == max(known.values())] or willing
     return favorites
 
 

@@ -68,10 +68,10 @@ def check_report(night, ratings, streaks, best, output):
     return {"night": "tonight", "red": red, "blue": blue, "out": out}
 
 
-def write_files(rng, night, season):
+def write_files(rng, night, season, score_count=1000):
     """Returns the scores that it made up."""
     skill = {(name, role): rng.uniform(0, 100) for name in NAMES for role in night["roles"]}
-    scores = [(*key, round(skill[key] + rng.uniform(-10, 10), 1)) for key in rng.choices(list(skill), k=1000)]
+    scores = [(*key, round(skill[key] + rng.uniform(-10, 10), 1)) for key in rng.choices(list(skill), k=score_count)]
     Path("tonight.json").write_text(json.dumps(night))
     Path("scores.csv").write_text("name,role,score\n" + "".join("%s,%s,%s\n" % row for row in scores))
     Path("season.json").write_text(json.dumps(season))
@@ -85,12 +85,13 @@ def widest_allowed(night, ratings):
     return abs(lead) if plain_model.is_legal(night, picks) else 800
 
 
-def check(rng, night, season, close_enough=None):
+def check(rng, night, season, close_enough=None, score_count=1000):
     """Returns the night's best gap, or None if it has no lineup."""
-    scores = write_files(rng, night, season)
+    scores = write_files(rng, night, season, score_count)
     ratings = old_script.derive_ratings([friend["name"] for friend in night["friends"]], night["roles"], scores)
     streaks = {name: plain_model.streak_of(season, name) for name in ratings}
-    night = {**night, "last_night": {side: season[-1][side] for side in ("red", "blue")}}
+    last_night = {side: season[-1][side] for side in ("red", "blue")}
+    night = {**night, "last_night": last_night, "played": [(name, role) for name, role, _ in scores]}
     best = plain_model.best_rank(night, ratings, streaks, close_enough or 0, widest_allowed(night, ratings))
     result, saved = save_tonight(close_enough)
     try:
