@@ -23,6 +23,8 @@
 13. Redoing a night counts it once, and with the same files and options prints the same lineup.
 14. With `--close-enough N`, the gap is never wider than N, unless every legal lineup's is. Then we get
     the narrowest.
+15. A role that I've neither played nor listed is never my favorite, unless I've played none that I
+    accept.
 
 ## Other rules
 - Whoever makes the sides most even sits out, so even with a season, the same friend can sit out twice

@@ -6,8 +6,8 @@ const ratings: Ratings = [[10, 30], [5, 70], [1, 1]]
 const three = Night {
   roles: [Role { name: "tank", seats: 1 }, Role { name: "healer", seats: 1 }],
   friends: [
-    Friend { name: "Ann", party: 0 },
-    Friend { name: "Bo", party: 1, liked: [0] },
+    Friend { name: "Ann", party: 0, played: [0, 1] },
+    Friend { name: "Bo", party: 1, played: [0, 1], liked: [0] },
     Friend { name: "Cy", party: 2, refused: [1] },
   ],
 }

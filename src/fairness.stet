@@ -3,7 +3,7 @@
 // up to a leeway counts as equally even.
 import ./balance { Ratings, gap, is_rematch, rates_everyone, repeats }
 import ./lineup { Place, has_known_roles }
-import ./night { FriendId, Night, RoleId }
+import ./night { Friend, FriendId, Night, RoleId }
 
 // Less is better, and the fields are compared in this order, so two of them are negated.
 pub data Rank {
@@ -63,15 +63,23 @@ pub fn add_benched_streaks(night: Night, places: [Place]) -> Int {
   sum
 }
 
-// A friend who lists no favorites likes the roles that they're best at, of those that they'll play.
+// A friend who lists no favorites likes the roles that they're best at, of those that they've
+// played and will play. If there are none of those, they like any role that they'll play.
 pub spec fn likes(night: Night, ratings: Ratings, id: Int, role: Int) -> Bool {
   (some(friend), some(row)) = (night.friends.get(id), ratings.get(id)) else return false
   if not friend.liked.is_empty() { return friend.liked.any(each => each == role) }
-  row.get(role) is some(rating)
-    and friend.refused.all(each => each != role)
-    and every other, other_rating in row {
-      other_rating <= rating or friend.refused.any(each => each == other)
-    }
+  rating = row.get(role) else return false
+  if not any other in 0..row.size { has_played_and_accepts(friend, other) } {
+    return friend.refused.all(each => each != role)
+  }
+
+  has_played_and_accepts(friend, role) and every other, other_rating in row {
+    other_rating <= rating or not has_played_and_accepts(friend, other)
+  }
+}
+
+spec fn has_played_and_accepts(friend: Friend, role: Int) -> Bool {
+  friend.played.any(each => each == role) and friend.refused.all(each => each != role)
 }
 
 pub fn is_favorite(night: Night, ratings: Ratings, id: FriendId, role: RoleId) -> Bool {
@@ -89,7 +97,8 @@ pub fn is_favorite(night: Night, ratings: Ratings, id: FriendId, role: RoleId) -
   friend = night.friends[id]
   if not friend.liked.is_empty() { return friend.liked.has(role) }
   for other, rating in ratings[id] {
-    if rating > ratings[id][role] and not friend.refused.has(RoleId(other)) { return false }
+    if not friend.played.has(RoleId(other)) or friend.refused.has(RoleId(other)) { continue }
+    if not friend.played.has(role) or rating > ratings[id][role] { return false }
   }
 
   not friend.refused.has(role)

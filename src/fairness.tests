@@ -1,4 +1,4 @@
-import ./night { Friend, Role }
+import ./night { Role }
 
 const roles: List<Role> = List.filled(3, Role { name: "role", seats: 1 })
 
@@ -7,7 +7,7 @@ fn favorites_of(friend: Friend, row: List<balance.Rating>) -> List<RoleId> {
   all.filter(role => is_favorite(Night { roles, friends: [friend] }, [row], 0, role))
 }
 
-const ann = Friend { name: "Ann", party: 0 }
+const ann = Friend { name: "Ann", party: 0, played: [0, 1, 2] }
 
 test "the roles that a friend lists are their only favorites, however they're rated" {
   expect favorites_of(Friend { ..ann, liked: [2, 0] }, [10, 90, 20]) == [0, 2]
@@ -19,6 +19,14 @@ test "a friend who lists none likes their best roles, of those that they haven't
   expect favorites_of(Friend { ..ann, refused: [1] }, [10, 90, 20]) == [2]
   expect favorites_of(Friend { ..ann, refused: [1] }, [0, 0, 0]) == [0, 2]
   expect favorites_of(Friend { ..ann, refused: [0, 1, 2] }, [10, 90, 20]) == []
+}
+
+test "a role that a friend hasn't played only counts if it's listed, or they've played none" {
+  expect favorites_of(Friend { ..ann, played: [0, 2] }, [10, 50, 20]) == [2]
+  expect favorites_of(Friend { ..ann, played: [0] }, [50, 50, 50]) == [0]
+  expect favorites_of(Friend { ..ann, played: [0], liked: [1] }, [90, 50, 50]) == [1]
+  expect favorites_of(Friend { ..ann, played: [] }, [50, 50, 50]) == [0, 1, 2]
+  expect favorites_of(Friend { ..ann, played: [0], refused: [0] }, [90, 50, 50]) == [1, 2]
 }
 
 test "favorites only count for those who play, and streaks for those who don't" {
