@@ -1091,3 +1091,51 @@ test "a role that I list counts unplayed, and so does any if I've played none" w
       }
   })
 }
+
+test "a slip in a redo is refused with both spellings, and saves nothing" with scenarios {
+  (written, shown, meant) =
+    each(("tue", `"tue"`, "Tue"), ("Tue ", `"Tue " (typed "Tue ")`, "Tue"), ("MON", `"MON"`, "Mon"))
+  with_tool(() => {
+    write_file("season.json", two_nights)
+    expect run_in_season(three_players, "--save '{written}'")
+      == refusal("season.json: {shown} can't be a new night, since there's already \"{meant}\"")
+    expect read_file("season.json") == two_nights
+  })
+}
+
+test "a season that already has alike nights opens, and its last can be redone" with scenarios {
+  expected = """
+    Red, rated 50
+      player  Bo  50
+
+    Blue, rated 50
+      player  Cy  50
+
+    Sitting out
+      Ann (streak 2)
+
+    Rating gap: 0
+    Old draft's gap: 0
+    Pairs of teammates repeated from last night: 0
+    In a favorite role: 2 of 2
+
+    """
+  with_tool(() => {
+    write_file(
+      "season.json",
+      `
+        [{"night": "Sun", "red": ["Ann"], "blue": ["Cy"], "out": ["Bo"]},
+         {"night": "Mon", "red": ["Ann"], "blue": ["Bo"], "out": ["Cy"]},
+         {"night": "mon", "red": ["Ann"], "blue": ["Cy"], "out": ["Bo"]}]
+        `,
+    )
+    expect run_in_season(three_players, "--save mon") == CommandResult {
+      stdout: expected,
+      stderr: "fair-sides: the night mon was already saved, so it's redone and replaced\n",
+    }
+
+    expect run_in_season(three_players, "--save MON")
+      == refusal(`season.json: "MON" can't be a new night, since there's already "Mon" and "mon"`)
+    expect read_file("season.json")?.count("night") == 3
+  })
+}
