@@ -835,7 +835,7 @@ test "two saves at once are as if one came after the other" with scenarios {
   with_tool(() => {
     if each(true, false) { write_file("season.json", two_nights) }
     _ = run_in_season(three_players)
-    scenarios.check_concurrent(save_as + "Wed", save_as + each("Tue", "Wed", "Thu"))
+    scenarios.check_concurrent(save_as + "Wed", save_as + each("Tue", "Wed", "wed", "Thu"))
   })
 }
 

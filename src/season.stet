@@ -158,6 +158,11 @@ pub fn with_night(nights: [Record], tonight: Record) -> List<Record> {
       and every at, record in nights { record.night == tonight.night or result.get(at) == record }
   }
 
+  // The season never gains a night whose name is alike one that it has.
+  claim if succeeds and result.size > nights.size {
+    every record in nights { not are_alike(tonight.night, record.night) }
+  }
+
   before(nights, tonight.night) + [tonight]
 }
 

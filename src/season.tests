@@ -1,3 +1,4 @@
+import random
 import ./night { Role }
 
 const guests: List<Text> = ["Ann", "Bo", "Cy", "Di", "Ed", "Flo"]
@@ -114,6 +115,30 @@ test "a new night is added, the last is replaced, and an earlier one can't be re
 
   name = each("Mon", "Tue", "Wed")
   expect with_night(nights, Record.of(name, six, places)) fails Problem.not_the_last(name)
+}
+
+// Each row has ways to write one night's name, and no two rows are the same night.
+const spellings: List<List<Text>> = [
+  ["Mon", "mon", "MON", "Mo\u{200b}n"],
+  ["Mon 2", "mon\u{a0}2"],
+  ["Mon2"],
+  ["Fête", "Fe\u{302}te", "FÊTE"],
+  ["Fete"],
+]
+
+const paddings: List<Text> = ["", "", "", " ", "  ", "\t", "\n", "\u{a0}", "\u{3000}", "\u{1f}"]
+
+test "however a night's name is written, it's in the season once" (seed: u64) {
+  var rng = random.new(seed), nights = List<Record>(), saved_as = Map<Int, Text>()
+  for _ in 0..12 {
+    night = rng.below(spellings.size)
+    name = paddings[rng.below(paddings.size)]
+      + spellings[night][rng.below(spellings[night].size)]
+      + paddings[rng.below(paddings.size)]
+    nights = with_night(nights, Record.of(name, six, places)) catch _ { nights }
+    _ = saved_as.get_or_insert(night, name)
+    expect nights.map(record => "{record.night}") == saved_as.values()
+  }
 }
 
 test "a season's file reads back as the same nights, whatever their names" (nights: List<Record>) {
