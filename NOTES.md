@@ -25,6 +25,7 @@
     the narrowest.
 15. A role that I've neither played nor listed is never my favorite, unless I've played none that I
     accept.
+16. A save never adds a night whose name is alike one in the season.
 
 ## Other rules
 - Whoever makes the sides most even sits out, so even with a season, the same friend can sit out twice
@@ -50,7 +51,8 @@
 - No name in tonight's file can be blank, or have a space at either end.
 - A night that's being redone is still checked. So if it was saved with `cy`, it can't be redone with
   `Cy` until that's mended in the file.
-- Two nights may have names that are alike, such as `Mon` and `mon`. Just the exact name redoes a night.
+- A season that already has nights with alike names, such as `Mon` and `mon`, still opens. Just the
+  exact name redoes its last night. If a new name is alike several nights', the message gives them all.
 - If several names in last night's sides are alike friends', the error is about the first, red before
   blue. In a season, it's about the oldest such night, and `out` comes last.
 - Last night's sides, the season and the scores may name friends who haven't come. Their scores still

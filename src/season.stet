@@ -27,6 +27,7 @@ pub type Problem =
   | friend_twice(night: Text, friend: Text)
   | misspelled(night: Text, written: Text, friend: Text)
   | not_the_last(Text)
+  | night_alike(written: Text, meant: List<Text>)
 
 pub Problem is Shown {
   fn text(self) -> LogLine {
@@ -36,6 +37,15 @@ pub Problem is Shown {
       :misspelled(night, written, friend) =>
         "the night {night} has {spelled_out(written)}, but tonight it's {spelled_out(friend)}"
       :not_the_last(night) => "there's already a night {night}, and only the last one can be redone"
+      :night_alike(written, meant) => {
+        var words: LogLine = "{spelled_out(written)} can't be a new night, since there's already "
+        for at, name in meant {
+          if at > 0 { words.add(" and ") }
+          words.add(spelled_out(name))
+        }
+
+        words
+      }
     }
   }
 }
@@ -133,22 +143,40 @@ pub fn apply(nights: [Record], night: Night) -> Night {
   Night { ..night, friends, has_season: true }
 }
 
+// The name is the last night's, or it's new and isn't alike any night's.
+spec fn can_save_as(nights: [Record], name: Str) -> Bool {
+  if nights.any(record => record.night == name) {
+    every at, record in nights { record.night != name or at == nights.size - 1 }
+  } else {
+    every record in nights { not are_alike(name, record.night) }
+  }
+}
+
 // The nights that come before one of this name: all of them, unless it's the last, which is redone.
 pub fn before(nights: [Record], name: Str) -> List<Record> {
-  claim fails == any at, record in nights { record.night == name and at < nights.size - 1 }
+  claim succeeds == can_save_as(nights, name)
   claim if succeeds {
     result == nights[..nights.size - Int(nights.last()?.night == name)]
       and every record in result { record.night != name }
   }
 
-  at = nights.find_where(record => record.night == name) else return copy nights
+  at = nights.find_where(record => record.night == name) else {
+    // Names that differ only in spaces at either end are alike too.
+    alike = nights.filter(record => are_alike(name, record.night))
+    if not alike.is_empty() {
+      fail Problem.night_alike(name, alike.map(record => record.night))
+    }
+
+    return copy nights
+  }
+
   if at < nights.size - 1 { fail Problem.not_the_last(name) }
   copy nights[..at]
 }
 
 // Adds a night to the season, in place of the last one if that has the same name.
 pub fn with_night(nights: [Record], tonight: Record) -> List<Record> {
-  claim fails == any at, record in nights { record.night == tonight.night and at < nights.size - 1 }
+  claim succeeds == can_save_as(nights, tonight.night)
 
   // No earlier night is lost, changed or moved, and tonight counts once.
   claim if succeeds {
