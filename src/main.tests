@@ -688,7 +688,8 @@ test "a night is saved, redone for a latecomer, and followed by the next" with s
 
     """
   with_tool(() => {
-    expect run_in_season(four, "--save 2027-01-04") == CommandResult { stdout: first }
+    expect run_in_season(four, "--save 2027-01-04")
+      == CommandResult { stdout: first, stderr: new_season("season.json") }
     expect run_in_season(five, "--save 2027-01-04") == CommandResult {
       stdout: redone,
       stderr: "fair-sides: the night 2027-01-04 was already saved, so it's redone and replaced\n",
@@ -714,7 +715,8 @@ test "three friends take turns, and redoing any night changes nothing" with scen
       first = run_in_season(three_players, "--save n{night}")
       saved = read_file("season.json")
       again = run_in_season(three_players, "--save n{night}")
-      expect first.stderr == "" and again.stderr.contains("replaced")
+      expect first.stderr == if night == 0 { new_season("season.json") } else { "" }
+      expect again.stderr.contains("replaced")
       expect again.stdout == first.stdout and read_file("season.json") == saved
       benched.push(first.stdout.cut_text("Sitting out\n  ").1?.cut(' ').0 else "")
     }
@@ -1137,5 +1139,32 @@ test "a season that already has alike nights opens, and its last can be redone" 
     expect run_in_season(three_players, "--save MON")
       == refusal(`season.json: "MON" can't be a new night, since there's already "Mon" and "mon"`)
     expect read_file("season.json")?.count("night") == 3
+  })
+}
+
+fn new_season(path: Str) -> Text { "fair-sides: {path} wasn't there, so it's a new season\n" }
+
+test "a slip in the season's path starts a new season, and says so" with scenarios {
+  expected = """
+    Red, rated 58
+      player  Ann  58
+
+    Blue, rated 58
+      player  Bo  58
+
+    Sitting out
+      Cy (streak 0)
+
+    Rating gap: 0
+    Old draft's gap: 0
+    In a favorite role: 2 of 2
+
+    """
+  with_tool(() => {
+    write_file("season.json", two_nights)
+    write_file("night.json", three_players)
+    write_file("past.csv", "name,role,score\nAnn,player,9\nBo,player,9\nCy,player,1\n")
+    expect run_command("night.json past.csv --season saeson.json --save Wed")
+      == CommandResult { stdout: expected, stderr: new_season("saeson.json") }
   })
 }
