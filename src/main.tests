@@ -1168,3 +1168,29 @@ test "a slip in the season's path starts a new season, and says so" with scenari
       == CommandResult { stdout: expected, stderr: new_season("saeson.json") }
   })
 }
+
+type Trouble = no_trouble | no_lineup | disk_fails_once | disk_gives_out
+
+test "whatever goes wrong, we hear of a new season just if its file was made" with scenarios {
+  (had, trouble) = (each(none, some("[]"), some(two_nights)), each(Trouble.all))
+  with_tool(() => {
+    if had is some(text) { write_file("season.json", text) }
+    _ = run_in_season(three_players)
+    match trouble {
+      :no_trouble => {}
+      :no_lineup => write_file("night.json", three_players.replace(`"player": 1`, `"player": 2`))
+      :disk_fails_once => {
+        changes_that_work = each(0..8)
+        scenarios.main_host().edit_disk((edit disk) => disk.failing_changes = [changes_that_work])
+      }
+      :disk_gives_out => {
+        syncs_that_work = each(0..3)
+        scenarios.main_host().edit_disk((edit disk) => disk.syncs_before_failure = syncs_that_work)
+      }
+    }
+
+    result = run_command(save_as + "Tue")
+    was_made = had is none and read_file("season.json") is not none
+    expect result.stderr.count("new season") == Int(was_made)
+  })
+}
