@@ -70,7 +70,7 @@
 - A night is saved before its lineup is printed, so it stays saved if the output is lost.
 - If the disk fails just after the season's file is replaced, it's saved again, and the run goes on. If
   that fails too, the exit code is 3, with no lineup, and the message says that the night was written
-  but may not last.
+  but may not last. If that started the file, the warning of a new season is still given.
 - Saving lays the whole season out again, with a night on each line.
 - If another run saves to the season while this one is picking, this one picks again from the new file.
 - A season that's there but can't be read is bad input, even with `--save`.

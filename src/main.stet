@@ -150,9 +150,10 @@ fn save_night(file: cli.File, kept: Kept, record: Record) -> Bool {
   kept.snapshot.replace_if_unchanged(file.path(), text) catch e {
     if e.reason is :changed { return false }
     if e.reason is not :other { fail unsaved(e) }
-    finish_saving(file, text, e)
+    finish_saving(file, kept, text, e)
   }
 
+  warn_of_new_season(file, kept)
   if kept.nights.last()?.night == record.night {
     Log.line("fair-sides: the night {record.night} was already saved, so it's redone and replaced")
   }
@@ -162,11 +163,18 @@ fn save_night(file: cli.File, kept: Kept, record: Record) -> Bool {
 
 // A failing disk can stop a save after the file has been replaced. Putting the old file back could
 // lose a night that another run has just saved, so this saves the new one again, to make it last.
-fn finish_saving(file: cli.File, text: Str, error: io.Error) {
+fn finish_saving(file: cli.File, kept: Kept, text: Str, error: io.Error) {
   now = file_changes.snapshot(file.path()) catch _ { fail unsaved(error) }
   if not (now.bytes is some(held) and held == text.bytes) { fail unsaved(error) }
   now.replace_if_unchanged(file.path(), text) catch e {
+    warn_of_new_season(file, kept)  // The redo will find the file there.
     fail Failure.broke("the night was written, but may not last, so please redo it: {e}")
+  }
+}
+
+fn warn_of_new_season(file: cli.File, kept: Kept) {
+  if kept.snapshot.bytes is none {
+    Log.line("fair-sides: {file} wasn't there, so it's a new season")
   }
 }
 
