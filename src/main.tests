@@ -1194,3 +1194,30 @@ test "whatever goes wrong, we hear of a new season just if its file was made" wi
     expect result.stderr.count("new season") == Int(was_made)
   })
 }
+
+fn blank_rows(rows: Str, line: Int) -> Text {
+  "fair-sides: the scores have {rows} with a blank name or role, first on line {line}, "
+    + "and those games aren't counted for anyone\n"
+}
+
+const two_tanks = `{"roles": {"tank": 1}, "friends": [{"name": "Ann"}, {"name": "Bo"}]}`
+
+test "scores with a blank name or role get one warning, and the same ratings" with scenarios {
+  expected = """
+    Red, rated 50
+      tank  Ann  50
+
+    Blue, rated 33
+      tank  Bo  33
+
+    Rating gap: 17
+    Old draft's gap: 17
+    In a favorite role: 2 of 2
+
+    """
+  (more, rows) = each(("", "1 row"), ("Bo,,100\n", "2 rows"))
+  with_tool(() => {
+    expect run_close_enough(two_tanks, "Ann,tank,9\nBo,tank,5\n,tank,100\n{more}", "0")
+      == CommandResult { stdout: expected, stderr: blank_rows(rows, 4) }
+  })
+}
