@@ -1221,3 +1221,42 @@ test "scores with a blank name or role get one warning, and the same ratings" wi
       == CommandResult { stdout: expected, stderr: blank_rows(rows, 4) }
   })
 }
+
+const blank_cells: [Str] = [
+  "",
+  "\"\"",
+  " ",
+  "\t",
+  "\u{a0}",
+  "\u{200e}",
+  "\u{200b} \u{ad}",
+  "\"\n\"",
+]
+
+const filled_cells: [Str] = ["Gone", "-", "0", " x ", "\u{200e}x", "李"]
+
+test "every row with nothing visible in its name or role is counted, and no other" (seed: u64)
+    with scenarios {
+  var rng = random.new(seed), sheet = "note,name,role,score\n,Ann,tank,1\n,Bo,tank,2\n"
+  var lines = List<Int>()
+  for _ in 0..rng.below(8) {
+    sheet.add(["", "", "\n", "\r\n", ",,,\n", "\"\",\"\",\"\",\"\"\n"][rng.below(6)])
+    line = sheet.count("\n") + 1
+    sheet.add(["", "won", "\"two\nlines\""][rng.below(3)])
+    for _ in ["name", "role"] {
+      is_blank = rng.below(4) == 0
+      cells = if is_blank { blank_cells } else { filled_cells }
+      sheet.add(",{cells[rng.below(cells.size)]}")
+      if is_blank { lines.push_unique(line) }
+    }
+
+    sheet.add(",3\n")
+  }
+
+  with_tool(() => {
+    write_file("tanks.csv", sheet)
+    result = run_night(two_tanks)
+    warning = lines.first().map(line => blank_rows(lines.size.with_noun("row"), line))
+    expect result.exit_code == 0 and result.stderr == (warning else "")
+  })
+}
