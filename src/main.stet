@@ -266,6 +266,15 @@ fn warn_of_near_misses(night: Night, past: Sheet) {
   for games in scores.uncounted(night, past) { Log.line("fair-sides: {games}") }
 }
 
+fn warn_of_blank_rows(past: Sheet) {
+  lines = scores.blank_lines(past)
+  first = lines.first() else return
+  rows: LogLine = if lines.size == 1 { "1 row" } else { "{lines.size} rows" }
+  Log.line(
+    "fair-sides: the scores have {rows} with a blank name or role, first on line {first}, and those games aren't counted for anyone"
+  )
+}
+
 fn warn_of_large_parties(night: Night) {
   claim Log.line.calls.size == parties.too_large(night).size
 
@@ -336,6 +345,7 @@ fn run(options: Options) {
   }
 
   warn_of_near_misses(night, past)
+  warn_of_blank_rows(past)
   picked = match options.season {
     some(file) => pick_in_season(file, options.save, night, past.rows) catch season.Problem(e) {
       fail Failure.bad_input("{file}: {e}")

@@ -9,7 +9,7 @@ pub type Name = Text
 // A name in a wish, which is then looked up among tonight's friends or roles.
 pub type Mention = Text where not is_blank(it), "can't be blank"
 
-fn is_blank(text: Str) -> Bool { text.chars.all(c => c.is_space() or is_invisible(c)) }
+pub fn is_blank(text: Str) -> Bool { text.chars.all(c => c.is_space() or is_invisible(c)) }
 
 // Drops what the old script does. Python counts four ASCII separators as spaces, beside Unicode's.
 pub fn trim(name: Str) -> Str {

@@ -1,6 +1,6 @@
 // Reads past scores, which are a CSV file with a row for each friend in each game.
 import csv
-import ./names { are_alike, near_misses, spelled_out }
+import ./names { are_alike, is_blank, near_misses, spelled_out }
 import ./night { Friend, Night, Role, RoleId, max_side_size }
 
 // A game's own units, where more is better.
@@ -132,6 +132,16 @@ fn Sheet.uncounted_in(self, column: Column, cells: [Text], known: [Text]) -> Lis
     line: @lines[miss.at],
     meant: miss.meant,
   })
+}
+
+// The lines of the rows that have nothing visible in their name or their role.
+pub fn blank_lines(sheet: Sheet) -> List<Size> {
+  var lines = List<Size>()
+  for at, row in sheet.rows {
+    if is_blank(row.name) or is_blank(row.role) { lines.push(sheet.lines[at]) }
+  }
+
+  lines
 }
 
 // Tonight's friends and roles that no score mentions, because they're new or spelled another way.
