@@ -1260,3 +1260,37 @@ test "every row with nothing visible in its name or role is counted, and no othe
     expect result.exit_code == 0 and result.stderr == (warning else "")
   })
 }
+
+fn no_place(names: Str) -> Text {
+  "fair-sides: {names} can't play, "
+    + "because the refusals and requests to stay together leave them no place\n"
+}
+
+test "a friend whom two pairs always bench is told why" with scenarios {
+  with_tool(() => {
+    expect run_party_night(2, guests[..5], [["Ann", "Bo"], ["Cy", "Di"]]) == CommandResult {
+      stdout: "Red, rated 100\n  tank  Ann  50\n  tank  Bo   50\n\n"
+        + "Blue, rated 100\n  tank  Cy  50\n  tank  Di  50\n\n"
+        + "Sitting out\n  Ed\n\n"
+        + "Rating gap: 0\nOld draft's gap: 0 (not legal: it parts Ann and Bo)\n",
+      stderr: no_place(`"Ed"`),
+    }
+  })
+}
+
+test "one warning names all who have no place, but for a party that's too large" with scenarios {
+  night = `
+    {"roles": {"tank": 1, "healer": 1}, "together": [["Ann", "Bo"], ["Cy", "Di", "Ed"]],
+     "friends": [{"name": "Jo", "refuses": ["tank", "healer"]},
+       {"name": "Bo", "refuses": ["healer"]}, {"name": "Ann", "refuses": ["healer"]},
+       {"name": "Cy"}, {"name": "Di"}, {"name": "Ed"},
+       {"name": "Flo"}, {"name": "Gus"}, {"name": "Hal"}, {"name": "Ivy"}]}
+    `
+  with_tool(() => {
+    write_file("season.json", "[]")
+    expect run_in_season(night).stderr
+      == "fair-sides: \"Cy\", \"Di\" and \"Ed\" sit out, because they asked to stay together "
+        + "and a side has only 2 seats\n"
+        + no_place(`"Jo", "Bo" and "Ann"`)
+  })
+}
