@@ -31,10 +31,10 @@ def make_night(rng, seats, has_wishes, last_side_size):
     }
 
 
-def make_fussy_night(rng):
+def make_fussy_night(rng, spare_seats=(0, 0, 0, 1, 2)):
     """Long lists of wishes leave few lineups, so the best gap is often above 0, or there's none."""
     names = rng.sample(NAMES, rng.randint(8, 16))
-    side_size = len(names) // 2 - rng.choice([0, 0, 0, 1, 2])
+    side_size = len(names) // 2 - rng.choice(spare_seats)
     role_count = rng.randint(1, 8)
     roles = Counter(f"role{rng.randrange(role_count)}" for _ in range(side_size))
     chance = min(rng.choice([0.4, 0.6]), (len(roles) - 1) / 8)
@@ -94,6 +94,7 @@ def check(night, scores):
             return None
         assert result.returncode == 0
         check_report(night, ratings, best, result.stdout)
+        plain_model.check_benched(night, result.stderr)
         return best[0]
     except Exception:
         print(json.dumps(night), f"The model's best is {best}.", result.stdout, result.stderr, sep="\n")
@@ -117,3 +118,10 @@ gaps = [check(night, make_scores(rng, night["roles"], 500)) for night in fussy_n
 kinds = Counter("no lineup" if gap is None else "uneven" if gap else "even" for gap in gaps)
 print(kinds)
 assert all(kinds[kind] >= 20 for kind in ("no lineup", "uneven", "even"))
+
+# With a long bench and many wishes, some friends often have no place in any lineup.
+crowded_nights = [make_fussy_night(rng, spare_seats=[1, 2, 3]) for _ in range(60)]
+playable = [night for night in crowded_nights if check(night, make_scores(rng, night["roles"], 500)) is not None]
+kinds = Counter(bool(plain_model.never_playing(night)) for night in playable)
+print(kinds)
+assert kinds[True] >= 10 and kinds[False] >= 10

@@ -1,6 +1,7 @@
 """The rules and the best cost, straight from tonight's file. It shares nothing with the search: it
 lists whole teams, and tries every two of them."""
 
+import re
 from collections import Counter, defaultdict
 from itertools import combinations
 
@@ -41,6 +42,36 @@ def totals_by_team(night, ratings):
                     larger[team | {name}] |= totals << ratings[name][role]
         teams = larger
     return {team: totals for team, totals in teams.items() if parts_nobody(night, team)}
+
+
+def never_playing(night):
+    """Returns the friends who are in no legal lineup, in tonight's order."""
+    names = refusals_of(night).keys()
+    teams = totals_by_team(night, {name: dict.fromkeys(night["roles"], 0) for name in names})
+    players = set()
+    for red in teams:
+        if any(frozenset(blue) in teams for blue in combinations(names - red, len(red))):
+            players |= red
+    return [name for name in names if name not in players]
+
+
+def party_of(night, name):
+    party = {name}
+    for _ in night["together"]:
+        party = party.union(*(names for names in night["together"] if party & set(names)))
+    return party
+
+
+def check_benched(night, stderr):
+    """Just those who can never play are named, once each."""
+
+    def named(words):
+        return [re.findall(r"friend\d+", line) for line in stderr.splitlines() if words in line]
+
+    benched = never_playing(night)
+    placeless = [name for name in benched if len(party_of(night, name)) <= sum(night["roles"].values())]
+    assert named("leave them no place") == ([placeless] if placeless else [])
+    assert sorted(sum(named("a side has only"), placeless)) == sorted(benched)
 
 
 def best_cost(night, ratings):

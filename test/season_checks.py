@@ -100,6 +100,7 @@ def check(rng, night, season, close_enough=None, score_count=1000):
             return None
         assert result.returncode == 0
         assert saved == season + [check_report(night, ratings, streaks, best, result.stdout)]
+        plain_model.check_benched(night, result.stderr)
         redone, saved_again = save_tonight(close_enough)
         assert (redone.stdout, saved_again) == (result.stdout, saved) and "replaced" in redone.stderr
         return best[-1]
