@@ -26,6 +26,7 @@
 15. A role that I've neither played nor listed is never my favorite, unless I've played none that I
     accept.
 16. A save never adds a night whose name is alike one in the season.
+17. If no legal lineup lets me play, we're told so, and never otherwise.
 
 ## Other rules
 - Whoever makes the sides most even sits out, so even with a season, the same friend can sit out twice
@@ -65,6 +66,8 @@
 - When there's no lineup, the reason is the first of these that applies: too few friends, too few for
   a role, parties too large for both a side and the bench, or the wishes as a whole.
 - If the parties that are larger than a side don't all fit on the bench, every one of them is named.
+- The warning that I can't play only goes by legal lineups. There's none if I could play in one that's
+  too uneven ever to be picked.
 - Swapping colors doesn't make last night's teams new, and sitting out together isn't being teammates.
   Only those who have come tonight count toward last night's teams.
 - A night is saved before its lineup is printed, so it stays saved if the output is lost.

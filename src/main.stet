@@ -10,10 +10,11 @@ import json
 import scan
 import system
 import ./legacy { OldScript }
-import ./names { Mention }
+import ./names { Mention, in_a_list }
 import ./night { CloseEnough, Night }
 import ./outcome { Outcome }
 import ./parties
+import ./placeless
 import ./report
 import ./scores { Score, Sheet }
 import ./season { Record, follows }
@@ -286,6 +287,17 @@ fn warn_of_large_parties(night: Night) {
   }
 }
 
+fn warn_of_placeless(picked: Outcome) {
+  claim Log.line.calls.size == Int(not placeless.find(picked.night, picked.places).is_empty())
+
+  ids = placeless.find(picked.night, picked.places)
+  if ids.is_empty() { return }
+  friends = in_a_list(ids.map(id => picked.night.friends[id].name))
+  Log.line(
+    "fair-sides: {friends} can't play, because the refusals and requests to stay together leave them no place"
+  )
+}
+
 fn run(options: Options) {
   // It prints the report on the night in tonight's file, after any season, and nothing else.
   claim if succeeds and options.season is none {
@@ -316,6 +328,13 @@ fn run(options: Options) {
         and any warn_of_near_misses(asked, given) returned _ {
           asked == night and identical(given, sheet)
         }
+    }
+  }
+
+  // The lineup that's printed has had its own warnings.
+  claim if succeeds {
+    any report.text(shown) returned sides {
+      io.printed() == sides.bytes and any warn_of_placeless(told) returned _ { told == shown }
     }
   }
 
@@ -355,6 +374,7 @@ fn run(options: Options) {
 
   sides = report.text(picked)
   warn_of_large_parties(night)  // They only sit out if there's a lineup.
+  warn_of_placeless(picked)
   io.with_stdout(add => add(sides)) catch e { fail Failure.broke("the output is incomplete: {e}") }
 }
 

@@ -243,7 +243,28 @@ fn is_in_large_party(name: Text, seats: Int, together: [List<Text>]) -> Bool {
   party.size > seats
 }
 
-test "just the friends in parties that are too large are named" (seed: u64) with scenarios {
+// Those who play in some lineup. It tries every two teams.
+fn who_can_play(names: [Text], seats: Int, together: [List<Text>]) -> Set<Text> {
+  var teams = List<Set<Text>>(), players = Set<Text>()
+  for bits in 0..1 << names.size {
+    var team = Set<Text>()
+    for id, name in names {
+      if (bits >> id) & 1 == 1 { team.add(name) }
+    }
+
+    is_whole = together.all(pair => team.has(pair[0]) == team.has(pair[1]))
+    if team.size == seats and is_whole { teams.push(team) }
+  }
+
+  for red in teams {
+    if teams.any(blue => red.intersection(blue).is_empty()) { players.add_all(red) }
+  }
+
+  players
+}
+
+test "just the friends in parties that are too large, or with no place, are named" (seed: u64)
+    with scenarios {
   var rng = random.new(seed)
   seats = 1 + rng.below(3)
   names = guests[..2 * seats + rng.below(11 - 2 * seats)]
@@ -253,15 +274,19 @@ test "just the friends in parties that are too large are named" (seed: u64) with
   }
 
   too_many = names.filter(name => is_in_large_party(name, seats, together))
+  players = who_can_play(names, seats, together)
   with_tool(() => {
     result = run_party_night(seats, names, together)
     is_bench_too_small = too_many.size > names.size - 2 * seats
     if is_bench_too_small { expect result.exit_code == 1 }
     expect result.stderr.contains("sit out, because")
       == (result.exit_code == 0 and not too_many.is_empty())
+    placeless_line = result.stderr.lines().first_where(line => line.contains("no place")) else ""
     for name in names {
       is_named = too_many.has(name) and (result.exit_code == 0 or is_bench_too_small)
-      expect result.stderr.count(name) == Int(is_named)
+      has_no_place = result.exit_code == 0 and not (players.has(name) or too_many.has(name))
+      expect result.stderr.count(name) == Int(is_named or has_no_place)
+      expect placeless_line.contains(name) == has_no_place
     }
   })
 }
@@ -692,7 +717,8 @@ test "a night is saved, redone for a latecomer, and followed by the next" with s
       == CommandResult { stdout: first, stderr: new_season("season.json") }
     expect run_in_season(five, "--save 2027-01-04") == CommandResult {
       stdout: redone,
-      stderr: "fair-sides: the night 2027-01-04 was already saved, so it's redone and replaced\n",
+      stderr: "fair-sides: the night 2027-01-04 was already saved, so it's redone and replaced\n"
+        + no_place(`"Bo"`),
     }
 
     expect run_in_season(five.replace(`["Ann", "Di"], `, ""), "--save 2027-01-05")

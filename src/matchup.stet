@@ -116,7 +116,7 @@ fn best_against(
   best
 }
 
-fn parts_nobody(night: Night, team: Team) -> Bool {
+pub fn parts_nobody(night: Night, team: Team) -> Bool {
   claim result == is_whole(night, team)
 
   for a, first in night.friends {
@@ -172,7 +172,7 @@ fn better(first: Matchup?, second: Matchup) -> Matchup {
   if first is some(kept) and kept.rank <= second.rank { kept } else { second }
 }
 
-fn lineup_of(red: Cast, blue: Cast) -> List<Place> {
+pub fn lineup_of(red: Cast, blue: Cast) -> List<Place> {
   List.filled_by(red.size, id => match (red[id], blue[id]) {
     (some(role), _) => :plays(:red, role)
     (none, some(role)) => :plays(:blue, role)

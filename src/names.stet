@@ -78,6 +78,20 @@ pub fn spelled_out(name: Str) -> LogLine {
   "{name} (typed {typed.join("")})"
 }
 
+// Names for a message, as in "Ann", "Bo" and "Cy".
+pub fn in_a_list(names: [Text]) -> LogLine {
+  var words: LogLine = ""
+  for at, name in names {
+    if at > 0 {
+      words.add(if at == names.size - 1 { " and " } else { ", " })
+    }
+
+    words.add("{name}")
+  }
+
+  words
+}
+
 // The forms in which a name is compared, which are too slow to work out again for each pair.
 type Spelling { text: Text, key: Text, turkish_key: Text, on_a_side: Text, on_the_bench: Text }
 

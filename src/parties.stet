@@ -1,5 +1,6 @@
 // Merges requests to stay together. If Ann asks for Bo and Bo asks for Cy, they're one party.
 // Also finds the parties that are too large to play.
+import ./names { in_a_list }
 import ./night { FriendId, Night, max_friends }
 
 // Returns each friend's party, which is named after one of its members.
@@ -39,18 +40,7 @@ pub spec fn keeps_whole(groups: [Int], parties: [FriendId]) -> Bool {
 pub data Party { id: FriendId, names: List<Text> }
 
 pub Party is Shown {
-  fn text(self) -> LogLine {
-    var words: LogLine = ""
-    for at, name in @names {
-      if at > 0 {
-        words.add(if at == @names.size - 1 { " and " } else { ", " })
-      }
-
-      words.add("{name}")
-    }
-
-    words
-  }
+  fn text(self) -> LogLine { in_a_list(@names) }
 }
 
 // The parties that outnumber a side, each with all of its members' names.

@@ -73,8 +73,10 @@ def check_report(night, ratings, best, output):
     assert [section[0] for section in sections[:2]] == [f"Red, rated {totals[0]}", f"Blue, rated {totals[1]}"]
 
     repeats = sum(plain_model.repeats_in(night, {name for _, name, _ in side}) for side in (red, blue))
-    gap, old_gap, printed_repeats = [int(re.search(r": (\d+)", line)[1]) for line in summary]
-    assert (gap, printed_repeats) == (abs(totals[0] - totals[1]), repeats) == best
+    gap, old_gap, *printed_repeats = [int(re.search(r": (\d+)", line)[1]) for line in summary]
+    has_last_night = any(name in ratings for team in night["last_night"].values() for name in team)
+    assert (gap, repeats) == best and gap == abs(totals[0] - totals[1])
+    assert printed_repeats == [repeats] * has_last_night
 
     old_picks = old_script.draft(ratings, night["roles"], plain_model.refusals_of(night))
     old_lead = sum(ratings[name][role] * (1 if side == "red" else -1) for name, (side, role) in old_picks.items())

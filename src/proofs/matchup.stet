@@ -3,11 +3,11 @@ part of matchup
 
 spec fn side_at(places: [Place], id: Int) -> Side? { places.get(id)?.side() }
 
-spec fn role_on(place: Place, side: Side) -> RoleId? {
+pub spec fn role_on(place: Place, side: Side) -> RoleId? {
   if place is :plays(own_side, role) and own_side == side { role } else { none }
 }
 
-spec fn is_cast_of(cast: [RoleId?], places: [Place], side: Side) -> Bool {
+pub spec fn is_cast_of(cast: [RoleId?], places: [Place], side: Side) -> Bool {
   cast.size == places.size and every id, place in places { cast[id] == role_on(place, side) }
 }
 
@@ -19,7 +19,7 @@ spec fn has_teams(places: [Place], first: Team, second: Team, color: Side) -> Bo
   }
 }
 
-spec fn is_whole(night: Night, team: Team) -> Bool {
+pub spec fn is_whole(night: Night, team: Team) -> Bool {
   every a, first in night.friends {
     every b, second in night.friends {
       if first.party == second.party { team.has(a) == team.has(b) }
@@ -133,7 +133,7 @@ proof fn casts_add_up(
   prove total(ratings, places, :blue) == total_of(ratings, blue)
 }
 
-proof fn casts_cover_roles(night: Night, places: [Place], red: [RoleId?], blue: [RoleId?]) {
+pub proof fn casts_cover_roles(night: Night, places: [Place], red: [RoleId?], blue: [RoleId?]) {
   require places.size == night.friends.size
   require is_cast_of(red, places, :red), is_cast_of(blue, places, :blue)
   claim (is_side(night, red) and is_side(night, blue))
