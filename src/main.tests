@@ -1320,3 +1320,42 @@ test "one warning names all who have no place, but for a party that's too large"
         + no_place(`"Jo", "Bo" and "Ann"`)
   })
 }
+
+fn lowered_to(gap: Int) -> Text {
+  "fair-sides: --close-enough is lowered to {gap}, which is the old draft's gap\n"
+}
+
+test "we're told when the old draft takes away our turns" with scenarios {
+  expected = """
+    Red, rated 58
+      player  Ann  58
+
+    Blue, rated 58
+      player  Bo  58
+
+    Sitting out
+      Cy (streak 0)
+
+    Rating gap: 0
+    Old draft's gap: 0
+    Pairs of teammates repeated from last night: 0
+    In a favorite role: 2 of 2
+
+    """
+  sheet = "Ann,player,2\nBo,player,2\nCy,player,1\n"
+  with_tool(() => {
+    write_file("season.json", `[{"night": "Mon", "red": ["Ann"], "blue": ["Bo"], "out": ["Cy"]}]`)
+    expect run_close_enough(three_players, sheet, "{each(30, 800)} --season season.json")
+      == CommandResult { stdout: expected, stderr: lowered_to(0) }
+  })
+}
+
+test "we're told that --close-enough is lowered even if the lineup is the same" with scenarios {
+  with_tool(() => {
+    at_the_gap = run_close_enough(three_players, one_star, "25")
+    expect at_the_gap.stdout.contains("Rating gap: 0\nOld draft's gap: 25\n")
+    expect at_the_gap.stderr == ""
+    expect run_close_enough(three_players, one_star, "26")
+      == CommandResult { stdout: at_the_gap.stdout, stderr: lowered_to(25) }
+  })
+}
