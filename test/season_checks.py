@@ -3,6 +3,7 @@ model, and the file that's saved."""
 
 import json
 import os
+import re
 import subprocess
 import sys
 from pathlib import Path
@@ -92,9 +93,13 @@ def check(rng, night, season, close_enough=None, score_count=1000):
     streaks = {name: plain_model.streak_of(season, name) for name in ratings}
     last_night = {side: season[-1][side] for side in ("red", "blue")}
     night = {**night, "last_night": last_night, "played": [(name, role) for name, role, _ in scores]}
-    best = plain_model.best_rank(night, ratings, streaks, close_enough or 0, widest_allowed(night, ratings))
+    widest = widest_allowed(night, ratings)
+    best = plain_model.best_rank(night, ratings, streaks, close_enough or 0, widest)
     result, saved = save_tonight(close_enough)
     try:
+        # We hear of it just when a lineup was picked with less leeway than we asked for.
+        told = [re.findall(r"\d+", line) for line in result.stderr.splitlines() if "--close-enough" in line]
+        assert told == ([[str(widest)]] if best and widest < (close_enough or 0) else [])
         if best is None:
             assert (result.returncode, result.stdout, saved) == (1, "", season)
             return None
