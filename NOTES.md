@@ -1,11 +1,7 @@
 # Notes
 
 ## Open questions
-- **May `--close-enough N` give a wider gap than a legal old draft's?** Taken as no. The ticket counts
-  every gap up to N as equally even, but SPEC.md and rule 5 promise never to do worse than a legal old
-  draft, and the ticket doesn't lift that. So if the old draft is legal and its gap is below N, only
-  gaps up to its own count as even. That can cost a favorite role or a turn on the bench, or bring back
-  last night's teams. An old draft that isn't legal limits nothing.
+None.
 
 ## Rules that must always hold
 1. I play exactly once, or I'm named as sitting out.

@@ -298,6 +298,13 @@ fn warn_of_placeless(picked: Outcome) {
   )
 }
 
+fn warn_of_lowering(picked: Outcome) {
+  claim Log.line.calls.size == Int(picked.lowered_to() is not none)
+
+  gap = picked.lowered_to() else return
+  Log.line("fair-sides: --close-enough is lowered to {gap}, which is the old draft's gap")
+}
+
 fn run(options: Options) {
   // It prints the report on the night in tonight's file, after any season, and nothing else.
   claim if succeeds and options.season is none {
@@ -334,7 +341,9 @@ fn run(options: Options) {
   // The lineup that's printed has had its own warnings.
   claim if succeeds {
     any report.text(shown) returned sides {
-      io.printed() == sides.bytes and any warn_of_placeless(told) returned _ { told == shown }
+      io.printed() == sides.bytes
+        and (any warn_of_placeless(told) returned _ { told == shown })
+        and any warn_of_lowering(told) returned _ { told == shown }
     }
   }
 
@@ -375,6 +384,7 @@ fn run(options: Options) {
   sides = report.text(picked)
   warn_of_large_parties(night)  // They only sit out if there's a lineup.
   warn_of_placeless(picked)
+  warn_of_lowering(picked)
   io.with_stdout(add => add(sides)) catch e { fail Failure.broke("the output is incomplete: {e}") }
 }
 

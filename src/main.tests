@@ -1087,7 +1087,8 @@ test "we get the roles that we've played, even if others are rated higher" with 
 
     """
   with_tool(() => {
-    expect run_close_enough(two_roles, sheet, "800").stdout == expected
+    expect run_close_enough(two_roles, sheet, "800")
+      == CommandResult { stdout: expected, stderr: lowered_to(5) }
   })
 }
 

@@ -150,6 +150,19 @@ fn leeway(night: Night, old_gap: Int, old_fault: Fault?) -> CloseEnough {
   if old_fault is none { min(asked, old_gap) } else { asked }
 }
 
+// The gap that took the place of the one that they called close enough, if any did.
+pub fn Outcome.lowered_to(self) -> CloseEnough? {
+  claim (result is not none)
+    == (@night.close_enough is some(asked)
+      and is_legal(@night, @old_places)
+      and gap(@ratings, @old_places) < asked)
+  claim if result is some(used) { used == gap(@ratings, @old_places) }
+
+  asked = try @night.close_enough
+  used = leeway(@night, @old_cost.gap, @old_fault)
+  if used < asked { used } else { none }
+}
+
 // Names a simple cause if there is one, so that the friends know what to change.
 fn why_no_lineup(night: Night) -> NoLineup {
   claim if result is :too_few_friends(needed, present) {
