@@ -33,3 +33,11 @@ assert all(kinds[kind] >= 5 for kind in ("no lineup", "uneven", "even"))
 write_files(rng, make_night(rng, NAMES, [1] * 5, 0), make_season(rng, 1000, 8))
 result, saved = save_tonight()
 assert result.returncode == 0 and result.stdout.count("(streak 1000)") == 6 and len(saved) == 1001
+
+# Two friends who stay together and will only take the same seat have no place in any lineup.
+night = {**make_night(rng, NAMES, [1] * 6, 0), "together": [NAMES[:2]]}
+for friend in night["friends"][:2]:
+    friend.update(refuses=list(night["roles"])[1:], likes=[])
+write_files(rng, night, make_season(rng, 1000, 8))
+result, saved = save_tonight(800)
+assert result.returncode == 0 and '"friend0" and "friend1" can' in result.stderr and len(saved) == 1001
