@@ -35,8 +35,7 @@ None.
   role in the scores are dropped, as the old script drops them.
 - Spellings differ only in case if they do by Unicode's rules (Weiß and WEISS) or by Turkish ones
   (Işık and IŞIK). Invisible marks include the joiners, selectors and tags inside an emoji.
-- Letters that only look the same, such as a Latin A and a Cyrillic one, aren't alike. A no-break
-  space is alike a plain one.
+- A no-break space is alike a plain one.
 - A message about a near miss also says how a name was typed, as in `Ann<U+200E>`, if that can't be seen.
 - The command refuses some scores that the old script lets by, and gives the line: a row with too few
   or too many cells, a stray quote, a line that ends in just CR, or a no-break space beside a number.
