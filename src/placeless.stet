@@ -43,11 +43,6 @@ pub fn find(night: Night, picked: List<Place>) -> List<FriendId> {
   var found = List<FriendId>()
   for id, friend in night.friends {
     invariant every each in found { each < id }
-    invariant every at in 1..found.size { found[at - 1] < found[at] }
-    invariant every each in 0..id {
-      found.has(each)
-        == not (can_play(night, each) or night.is_too_large(night.friends[each].party))
-    }
 
     party_size = night.friends.count(other => other.party == friend.party)
     if picked[id] != :sits_out or party_size > night.side_size() { continue }

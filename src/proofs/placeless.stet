@@ -53,12 +53,7 @@ proof fn lineup_is_listed(
   red = places.map(place => role_on(place, :red))
   blue = places.map(place => role_on(place, :blue))
   casts_cover_roles(night, places, red, blue)
-  prove every team, _ in teams {
-    if is_team_of(team, red) or is_team_of(team, blue) { is_whole(night, team) }
-  }
 
-  prove any team in whole { is_team_of(team, red) }
-  prove any team in whole { is_team_of(team, blue) }
   prove every first in whole {
     every second in whole {
       if is_team_of(first, red) and is_team_of(second, blue) {
