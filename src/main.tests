@@ -3,25 +3,38 @@ import random
 import server/scenarios { CommandResult, read_file, run_command, start_command, write_file }
 import ./legacy { OldScript }
 
-const example_night: [u8] = embed "../example/tonight.json"
-const example_scores: [u8] = embed "../example/scores.csv"
+fn with_tool(scene: fn()) { scenarios.run(main, autostart: false, scene) }
+
+const both_files = "tonight.json scores.csv"
+
+fn write_night(night: Str, sheet: Str) {
+  write_file("tonight.json", night)
+  write_file("scores.csv", sheet)
+}
+
+fn run_night(night: Str, sheet: Str, options: Str = "") -> CommandResult {
+  write_night(night, sheet)
+  run_command("{both_files} {options}")
+}
+
+const in_season = "--season season.json"
+const save_as = "{in_season} --save"
+
+const example_night: Str = embed "../example/tonight.json"
+const example_scores: Str = embed "../example/scores.csv"
 
 // As a tank, Ann is rated 69, Bo 56, Cy 44 and Di 31.
 const tank_scores = "name,role,score\nAnn,tank,4\nBo,tank,3\nCy,tank,2\nDi,tank,1\n"
 
-fn with_tool(scene: fn()) {
-  files: [(Str, [u8]); 3] = [
-    ("tonight.json", example_night),
-    ("scores.csv", example_scores),
-    ("tanks.csv", tank_scores),
-  ]
-  scenarios.run(main, autostart: false, files: files, scene)
+const guests: List<Text> = ["Ann", "Bo", "Cy", "Di", "Ed", "Flo", "Gus", "Hal", "Ivy", "Jo"]
+
+// Everyone has played every role, and is rated 50.
+fn level_scores_of(names: [Text]) -> Text {
+  rows = names.map(name => "{name},player,1\n{name},tank,1\n{name},healer,1\n")
+  "name,role,score\n" + rows.join("")
 }
 
-fn run_night(file: Str) -> CommandResult {
-  write_file("night.json", file)
-  run_command("night.json tanks.csv")
-}
+const level_scores = level_scores_of(guests)
 
 test "the example night" with scenarios {
   expected = """
@@ -46,7 +59,7 @@ test "the example night" with scenarios {
 
     """
   with_tool(() => {
-    expect run_command("tonight.json scores.csv") == CommandResult { stdout: expected }
+    expect run_night(example_night, example_scores) == CommandResult { stdout: expected }
   })
 }
 
@@ -64,22 +77,23 @@ test "an old draft that parts friends is called illegal" with scenarios {
     Old draft's gap: 26 (not legal: it parts Ann and Bo)
 
     """
+  night = `
+    {"roles": {"tank": 2}, "together": [["Ann", "Bo"]],
+     "friends": [{"name": "Ann"}, {"name": "Bo"}, {"name": "Cy"}, {"name": "Di"}]}
+    `
   with_tool(() => {
-    expect run_night(`
-      {"roles": {"tank": 2}, "together": [["Ann", "Bo"]],
-       "friends": [{"name": "Ann"}, {"name": "Bo"}, {"name": "Cy"}, {"name": "Di"}]}
-      `)
-      == CommandResult { stdout: expected }
+    expect run_night(night, tank_scores) == CommandResult { stdout: expected }
   })
 }
 
 test "an old draft that uses up the healers is called illegal" with scenarios {
+  night = `
+    {"roles": {"tank": 1, "healer": 1},
+     "friends": [{"name": "Ann"}, {"name": "Bo"},
+       {"name": "Cy", "refuses": ["healer"]}, {"name": "Di", "refuses": ["healer"]}]}
+    `
   with_tool(() => {
-    result = run_night(`
-      {"roles": {"tank": 1, "healer": 1},
-       "friends": [{"name": "Ann"}, {"name": "Bo"},
-         {"name": "Cy", "refuses": ["healer"]}, {"name": "Di", "refuses": ["healer"]}]}
-      `)
+    result = run_night(night, tank_scores)
     expect result.exit_code == 0
     expect result.stdout.ends_with(
       "Rating gap: 13\nOld draft's gap: 13 (not legal: it doesn't cover healer for red)\n"
@@ -95,33 +109,35 @@ test "with one on a side, last night's two don't meet again if others are as eve
     `
   with_tool(() => {
     // Ann is rated 67, Bo 50 and Cy 33, so Bo is an equally good match for either.
-    write_file("tanks.csv", "name,role,score\nAnn,tank,3\nBo,tank,2\nCy,tank,1\n")
-    report = run_night(night.replace("RED", red).replace("BLUE", blue)).stdout
+    sheet = "name,role,score\nAnn,tank,3\nBo,tank,2\nCy,tank,1\n"
+    report = run_night(night.replace("RED", red).replace("BLUE", blue), sheet).stdout
     benched = if red == "Bo" { blue } else { red }
     expect report.contains("Sitting out\n  {benched}\n\nRating gap: 17\n")
   })
 }
 
 test "a near miss of a friend's name doesn't bring back last night's teams" with scenarios {
+  night = `
+    {"roles": {"tank": 2}, "last_night": {"red": ["ann", "Bo"], "blue": ["cy", "Di"]},
+     "friends": [{"name": "Ann"}, {"name": "Bo"}, {"name": "Cy"}, {"name": "Di"}]}
+    `
   with_tool(() => {
-    result = run_night(`
-      {"roles": {"tank": 2}, "last_night": {"red": ["ann", "Bo"], "blue": ["cy", "Di"]},
-       "friends": [{"name": "Ann"}, {"name": "Bo"}, {"name": "Cy"}, {"name": "Di"}]}
-      `)
+    result = run_night(night, tank_scores)
     expect result == CommandResult {
       exit_code: 2,
-      stderr: "fair-sides: night.json: \"last_night\" has \"ann\", but tonight it's \"Ann\"\n",
+      stderr: "fair-sides: tonight.json: \"last_night\" has \"ann\", but tonight it's \"Ann\"\n",
     }
   })
 }
 
 test "Zoe and Zoë are two friends, and last night's Anne isn't Ann" with scenarios {
+  night = `
+    {"roles": {"tank": 1}, "last_night": {"red": ["Anne"], "blue": ["Zoe"]},
+     "friends": [{"name": "Ann"}, {"name": "Zoe"}, {"name": "Zoë"}]}
+    `
+  sheet = "name,role,score\nAnn,tank,1\nZoe,tank,1\nZoë,tank,9\n"
   with_tool(() => {
-    write_file("tanks.csv", "name,role,score\nAnn,tank,1\nZoe,tank,1\nZoë,tank,9\n")
-    result = run_night(`
-      {"roles": {"tank": 1}, "last_night": {"red": ["Anne"], "blue": ["Zoe"]},
-       "friends": [{"name": "Ann"}, {"name": "Zoe"}, {"name": "Zoë"}]}
-      `)
+    result = run_night(night, sheet)
     expect result == CommandResult {
       stdout: "Red, rated 42\n  tank  Ann  42\n\nBlue, rated 42\n  tank  Zoe  42\n\nSitting out\n  Zoë\n\n"
         + "Rating gap: 0\nOld draft's gap: 25\nPairs of teammates repeated from last night: 0\n",
@@ -130,66 +146,65 @@ test "Zoe and Zoë are two friends, and last night's Anne isn't Ann" with scenar
 }
 
 test "a direction mark doesn't make a second Ann" with scenarios {
+  night = `
+    {"roles": {"tank": 1}, "friends": [{"name": "Ann"}, {"name": "Bo"}, {"name": "Ann\u200e"}]}
+    `
   with_tool(() => {
-    result = run_night(`
-      {"roles": {"tank": 1}, "friends": [{"name": "Ann"}, {"name": "Bo"}, {"name": "Ann\u200e"}]}
-      `)
+    result = run_night(night, tank_scores)
     expect result.exit_code == 2 and result.stdout == "" and result.stderr.count("Ann") >= 2
   })
 }
 
 test "a message shows how two names that look the same were typed" with scenarios {
+  night = `
+    {"roles": {"tank": 1}, "friends": [{"name": "Zo\u00eb"}, {"name": "Zoe\u0308\u200b"}]}
+    `
   with_tool(() => {
-    result = run_night(`
-      {"roles": {"tank": 1}, "friends": [{"name": "Zo\u00eb"}, {"name": "Zoe\u0308\u200b"}]}
-      `)
+    result = run_night(night, tank_scores)
     expect result.stderr
-      == "fair-sides: night.json: the friends \"Zoë\" and \"Zoe\u{308}\u{200b}\" "
+      == "fair-sides: tonight.json: the friends \"Zoë\" and \"Zoe\u{308}\u{200b}\" "
         + "(typed \"Zoe<U+0308><U+200B>\") are too alike to tell apart\n"
   })
 }
 
 test "a name that's only a direction mark is blank" with scenarios {
+  night = `
+    {"roles": {"tank": 1}, "friends": [{"name": "Ann"}, {"name": "Bo"}, {"name": "\u200e"}]}
+    `
   with_tool(() => {
-    result = run_night(`
-      {"roles": {"tank": 1}, "friends": [{"name": "Ann"}, {"name": "Bo"}, {"name": "\u200e"}]}
-      `)
+    result = run_night(night, tank_scores)
     expect result.exit_code == 2 and result.stdout == "" and result.stderr.contains("blank")
   })
 }
 
 test "a name can't forge a line, whether it plays or sits out" with scenarios {
+  night = `
+    {"roles": {"tank": 1}, "friends": [{"name": "a\nb"}, {"name": "c\nd"}, {"name": "e\nf"}]}
+    `
   with_tool(() => {
-    result = run_night(`
-      {"roles": {"tank": 1}, "friends": [{"name": "a\nb"}, {"name": "c\nd"}, {"name": "e\nf"}]}
-      `)
+    result = run_night(night, tank_scores)
     expect result.stdout.count("\u{fffd}") == 3 and result.stdout.lines().size == 11
   })
 }
 
 test "a night with no lineup exits with 1, and prints no sides" with scenarios {
   with_tool(() => {
-    expect run_night(`{"roles": {"tank": 1}, "friends": []}`) == CommandResult {
+    expect run_night(`{"roles": {"tank": 1}, "friends": []}`, tank_scores) == CommandResult {
       exit_code: 1,
       stderr: "fair-sides: no lineup: the roles need 2 friends, but there are 0\n",
     }
   })
 }
 
-// A night of tanks, in which everyone has the same score.
-fn run_party_night(seats: Int, names: [Text], together: [List<Text>]) -> CommandResult {
-  write_file("tanks.csv", "name,role,score\n" + names.map(name => "{name},tank,1\n").join(""))
+fn party_night(seats: Int, names: [Text], together: [List<Text>]) -> Text {
   friends = names.map(name => "\{\"name\": \"{name}\"}").join(", ")
-  run_night(
-    "\{\"roles\": \{\"tank\": {seats}}, \"friends\": [{friends}], \"together\": {json.encode(together)}}"
-  )
+  "\{\"roles\": \{\"tank\": {seats}}, \"friends\": [{friends}], \"together\": {json.encode(together)}}"
 }
 
-const guests: List<Text> = ["Ann", "Bo", "Cy", "Di", "Ed", "Flo", "Gus", "Hal", "Ivy", "Jo"]
-
 test "a party that's larger than a side is told why it sits out" with scenarios {
+  night = party_night(2, guests[..7], [["Ann", "Bo"], ["Bo", "Cy"]])
   with_tool(() => {
-    expect run_party_night(2, guests[..7], [["Ann", "Bo"], ["Bo", "Cy"]]) == CommandResult {
+    expect run_night(night, level_scores) == CommandResult {
       stdout: "Red, rated 100\n  tank  Di  50\n  tank  Ed  50\n\n"
         + "Blue, rated 100\n  tank  Flo  50\n  tank  Gus  50\n\n"
         + "Sitting out\n  Ann\n  Bo\n  Cy\n\n"
@@ -201,8 +216,9 @@ test "a party that's larger than a side is told why it sits out" with scenarios 
 }
 
 test "a party that can neither play nor sit out is named" with scenarios {
+  night = party_night(2, guests[..4], [["Ann", "Bo"], ["Bo", "Cy"]])
   with_tool(() => {
-    expect run_party_night(2, guests[..4], [["Ann", "Bo"], ["Bo", "Cy"]]) == CommandResult {
+    expect run_night(night, level_scores) == CommandResult {
       exit_code: 1,
       stderr: "fair-sides: no lineup: \"Ann\", \"Bo\" and \"Cy\" asked to stay together, "
         + "and they outnumber both a side (2) and those who sit out (0)\n",
@@ -214,9 +230,9 @@ test "two parties that are too large each get a warning, or share the blame" wit
   with_tool(() => {
     together: List<List<Text>> = [["Ann", "Bo"], ["Cy", "Di"]]
     reason = "sit out, because they asked to stay together and a side has only 1 seat\n"
-    expect run_party_night(1, guests[..6], together).stderr
+    expect run_night(party_night(1, guests[..6], together), level_scores).stderr
       == "fair-sides: \"Ann\" and \"Bo\" {reason}fair-sides: \"Cy\" and \"Di\" {reason}"
-    expect run_party_night(1, guests[..5], together).stderr
+    expect run_night(party_night(1, guests[..5], together), level_scores).stderr
       == "fair-sides: no lineup: \"Ann\" and \"Bo\" asked to stay together, as did \"Cy\" and \"Di\", "
         + "and they outnumber both a side (1) and those who sit out (3)\n"
   })
@@ -226,7 +242,7 @@ test "a party is named in full, however long its names are" with scenarios {
   names = List.filled_by(16, id => "{id}".pad_start(200, 'x'))
   with_tool(() => {
     party = names[..each(14, 16)]
-    result = run_party_night(1, names, [copy party])
+    result = run_night(party_night(1, names, [copy party]), level_scores_of(names))
     expect party.all(name => result.stderr.contains(name))
   })
 }
@@ -276,7 +292,7 @@ test "just the friends in parties that are too large, or with no place, are name
   too_many = names.filter(name => is_in_large_party(name, seats, together))
   players = who_can_play(names, seats, together)
   with_tool(() => {
-    result = run_party_night(seats, names, together)
+    result = run_night(party_night(seats, names, together), level_scores)
     is_bench_too_small = too_many.size > names.size - 2 * seats
     if is_bench_too_small { expect result.exit_code == 1 }
     expect result.stderr.contains("sit out, because")
@@ -293,13 +309,15 @@ test "just the friends in parties that are too large, or with no place, are name
 
 test "bad input exits with 2, and names its file" with scenarios {
   with_tool(() => {
+    write_night(example_night, example_scores)
     expect run_command("x scores.csv")
       == CommandResult { exit_code: 2, stderr: "fair-sides: \"x\": no such file or folder\n" }
-    expect run_night(`{"roles": {}, "friends": []}`) == CommandResult {
+    expect run_night(`{"roles": {}, "friends": []}`, tank_scores) == CommandResult {
       exit_code: 2,
-      stderr: "fair-sides: night.json: there has to be at least one role\n",
+      stderr: "fair-sides: tonight.json: there has to be at least one role\n",
     }
 
+    write_file("tonight.json", example_night)
     write_file("bad.csv", "name,role,score\nAnn,tank,lots\n")
     bad_score = run_command("tonight.json bad.csv")
     expect bad_score.exit_code == 2 and bad_score.stderr.starts_with("fair-sides: bad.csv: score")
@@ -309,14 +327,15 @@ test "bad input exits with 2, and names its file" with scenarios {
 
 test "a mistake in tonight's file is given its line" with scenarios {
   with_tool(() => {
-    result = run_night("\{\n\"roles\": \{\"tank\": 1},\n\"friends\": [,]}")
-    expect result.exit_code == 2 and result.stderr.starts_with("fair-sides: night.json:3: ")
+    result = run_night("\{\n\"roles\": \{\"tank\": 1},\n\"friends\": [,]}", tank_scores)
+    expect result.exit_code == 2 and result.stderr.starts_with("fair-sides: tonight.json:3: ")
   })
 }
 
 test "a friend or a role that the scores never mention gets a warning" with scenarios {
+  night = `{"roles": {"Tank": 1}, "friends": [{"name": "Ann"}, {"name": "bo"}]}`
   with_tool(() => {
-    result = run_night(`{"roles": {"Tank": 1}, "friends": [{"name": "Ann"}, {"name": "bo"}]}`)
+    result = run_night(night, tank_scores)
     expect result.exit_code == 0
     expect result.stderr.lines() == [
       "fair-sides: no past scores for bo, so those ratings are a guess",
@@ -330,18 +349,15 @@ test "a friend or a role that the scores never mention gets a warning" with scen
 test "games under a near miss get one warning, and still aren't counted" with scenarios {
   night = `{"roles": {"tank": 1}, "friends": [{"name": "Ann"}, {"name": "Bo"}, {"name": "Cy"}]}`
   with_tool(() => {
-    write_file(
-      "tanks.csv",
-      "name,role,score\nAnn,tank,5\nann,tank,90\nann,tank,80\nBo,tank,10\nCy,tank,70\n",
-    )
-    expect run_night(night) == CommandResult {
+    by_name = "name,role,score\nAnn,tank,5\nann,tank,90\nann,tank,80\nBo,tank,10\nCy,tank,70\n"
+    expect run_night(night, by_name) == CommandResult {
       stdout: "Red, rated 50\n  tank  Cy  50\n\nBlue, rated 40\n  tank  Bo  40\n\n"
         + "Sitting out\n  Ann\n\nRating gap: 10\nOld draft's gap: 10\n",
       stderr: uncounted("name", "ann", 3, "Ann"),
     }
 
-    write_file("tanks.csv", "name,role,score\nAnn,tank,5\nAnn,Tank,90\nAnn,Tank,80\nBo,tank,10\n")
-    expect run_night(night.replace(`, {"name": "Cy"}`, "")) == CommandResult {
+    by_role = "name,role,score\nAnn,tank,5\nAnn,Tank,90\nAnn,Tank,80\nBo,tank,10\n"
+    expect run_night(two_tanks, by_role) == CommandResult {
       stdout: "Red, rated 38\n  tank  Ann  38\n\nBlue, rated 62\n  tank  Bo  62\n\n"
         + "Rating gap: 24\nOld draft's gap: 24\n",
       stderr: uncounted("role", "Tank", 3, "tank"),
@@ -350,9 +366,10 @@ test "games under a near miss get one warning, and still aren't counted" with sc
 }
 
 test "a spelling that's alike two friends gets one warning, which names both" with scenarios {
+  night = `{"roles": {"tank": 1}, "friends": [{"name": "Aydin"}, {"name": "Aydın"}]}`
+  sheet = "name,role,score\nAydin,tank,1\nAydın,tank,2\nAYDIN,tank,3\n"
   with_tool(() => {
-    write_file("tanks.csv", "name,role,score\nAydin,tank,1\nAydın,tank,2\nAYDIN,tank,3\n")
-    result = run_night(`{"roles": {"tank": 1}, "friends": [{"name": "Aydin"}, {"name": "Aydın"}]}`)
+    result = run_night(night, sheet)
     expect result.stderr == uncounted("name", "AYDIN", 4, `Aydin" or "Aydın`)
   })
 }
@@ -402,9 +419,9 @@ test "each near miss in untidy scores is reported once, with its first line" (se
     sheet.add(",3\n")
   }
 
+  night = `{"roles": {"tank": 1}, "friends": [{"name": "Ann"}, {"name": "Zoë"}]}`
   with_tool(() => {
-    write_file("tanks.csv", sheet)
-    result = run_night(`{"roles": {"tank": 1}, "friends": [{"name": "Ann"}, {"name": "Zoë"}]}`)
+    result = run_night(night, sheet)
     expect result.exit_code == 0
     expect result.stderr.lines().map(line => "{line}\n").sorted() == expected.values().sorted()
   })
@@ -412,18 +429,16 @@ test "each near miss in untidy scores is reported once, with its first line" (se
 
 test "a game counts for its friend and role, even with a pasted no-break space" with scenarios {
   with_tool(() => {
-    night = `{"roles": {"tank": 1}, "friends": [{"name": "Ann"}, {"name": "Bo"}]}`
-    write_file("tanks.csv", tank_scores + "Ann,tank,0\n")
-    plain = run_night(night)
-    write_file("tanks.csv", tank_scores + each("Ann\u{a0},tank,0\n", "Ann,\u{a0}tank,0\n"))
-    expect run_night(night) == plain
+    plain = run_night(two_tanks, tank_scores + "Ann,tank,0\n")
+    pasted = each("Ann\u{a0},tank,0\n", "Ann,\u{a0}tank,0\n")
+    expect run_night(two_tanks, tank_scores + pasted) == plain
   })
 }
 
 test "a broken answer from the old script exits with 3" with scenarios {
   OldScript.rate.answer_next(each(:ok([]), :canceled))
   with_tool(() => {
-    expect run_command("tonight.json scores.csv") == CommandResult {
+    expect run_night(example_night, example_scores) == CommandResult {
       exit_code: 3,
       stderr: "fair-sides: the old script gave no usable ratings\n",
     }
@@ -440,7 +455,7 @@ test "an exception in the old script exits with 3, and gives its message" with s
   }
 
   with_tool(() => {
-    expect run_command("tonight.json scores.csv") == CommandResult {
+    expect run_night(example_night, example_scores) == CommandResult {
       exit_code: 3,
       stderr: "fair-sides: the old script failed to {step}: KeyError: 'Ann'\n",
     }
@@ -449,7 +464,8 @@ test "an exception in the old script exits with 3, and gives its message" with s
 
 test "a reader that goes away ends the tool with 141" with scenarios {
   with_tool(() => {
-    process = start_command("tonight.json scores.csv")
+    write_night(example_night, example_scores)
+    process = start_command(both_files)
     process.close_output()
     expect process.wait_for_exit(1m) == 141
   })
@@ -470,25 +486,23 @@ test "a favorite role breaks a tie, and the first friend who plays is red" with 
     In a favorite role: 4 of 4
 
     """
+  night = `
+    {"roles": {"tank": 1, "healer": 1},
+     "friends": [{"name": "Ann", "likes": ["healer"]}, {"name": "Bo"}, {"name": "Cy"},
+       {"name": "Di", "refuses": ["healer"]}]}
+    `
+  sheet = "name,role,score\nAnn,tank,9\nBo,tank,9\nCy,tank,1\nDi,tank,1\n"
+    + "Ann,healer,1\nBo,healer,1\nCy,healer,9\nDi,healer,9\n"
   with_tool(() => {
-    write_file(
-      "tanks.csv",
-      "name,role,score\nAnn,tank,9\nBo,tank,9\nCy,tank,1\nDi,tank,1\n"
-        + "Ann,healer,1\nBo,healer,1\nCy,healer,9\nDi,healer,9\n",
-    )
-    expect run_night(`
-      {"roles": {"tank": 1, "healer": 1},
-       "friends": [{"name": "Ann", "likes": ["healer"]}, {"name": "Bo"}, {"name": "Cy"},
-         {"name": "Di", "refuses": ["healer"]}]}
-      `)
-      == CommandResult { stdout: expected }
+    expect run_night(night, sheet) == CommandResult { stdout: expected }
   })
 }
 
 test "an empty list of likes changes nothing" with scenarios {
   night = `{"roles": {"tank": 1}, "friends": [{"name": "Ann"}, {"name": "Bo"}, {"name": "Cy"}]}`
   with_tool(() => {
-    expect run_night(night.replace(`"Bo"`, `"Bo", "likes": []`)) == run_night(night)
+    expect run_night(night.replace(`"Bo"`, `"Bo", "likes": []`), tank_scores)
+      == run_night(night, tank_scores)
   })
 }
 
@@ -499,22 +513,19 @@ test "a favorite that's unknown or refused exits with 2, and says whose it is" w
   )
   night = `{"roles": {"tank": 1}, "friends": [{"name": "Ann", WISHES}, {"name": "Bo"}]}`
   with_tool(() => {
-    result = run_night(night.replace("WISHES", wishes))
+    result = run_night(night.replace("WISHES", wishes), tank_scores)
     expect result.exit_code == 2 and result.stdout == ""
-    expect result.stderr.replace("\"", "") == "fair-sides: night.json: {message}\n"
+    expect result.stderr.replace("\"", "") == "fair-sides: tonight.json: {message}\n"
   })
-}
-
-// Runs a night on which everyone is rated 50, with whatever season.json holds.
-fn run_in_season(night: Str, options: Str = "") -> CommandResult {
-  rows = guests.map(name => "{name},player,1\n{name},tank,1\n{name},healer,1\n")
-  write_file("level.csv", "name,role,score\n" + rows.join(""))
-  write_file("night.json", night)
-  run_command("night.json level.csv --season season.json {options}")
 }
 
 const three_players = `
   {"roles": {"player": 1}, "friends": [{"name": "Ann"}, {"name": "Bo"}, {"name": "Cy"}]}
+  `
+
+const two_nights = `
+  [{"night": "Mon", "red": ["Ann"], "blue": ["Bo"], "out": ["Cy"]},
+   {"night": "Tue", "red": ["Ann"], "blue": ["Cy"], "out": ["Bo"]}]
   `
 
 test "the longest streaks sit out, and are shown" with scenarios {
@@ -543,15 +554,23 @@ test "the longest streaks sit out, and are shown" with scenarios {
     In a favorite role: 4 of 4
 
     """
+  night = `
+    {"roles": {"player": 2}, "together": [["Bo", "Flo"]],
+     "friends": [{"name": "Ann"}, {"name": "Bo"}, {"name": "Cy"}, {"name": "Di"}, {"name": "Ed"},
+       {"name": "Flo"}]}
+    `
   with_tool(() => {
     write_file("season.json", season_file)
-    expect run_in_season(`
-      {"roles": {"player": 2}, "together": [["Bo", "Flo"]],
-       "friends": [{"name": "Ann"}, {"name": "Bo"}, {"name": "Cy"}, {"name": "Di"}, {"name": "Ed"},
-         {"name": "Flo"}]}
-      `)
-      == CommandResult { stdout: expected }
+    expect run_night(night, level_scores, in_season) == CommandResult { stdout: expected }
     expect read_file("season.json") == season_file
+  })
+}
+
+test "without --save, a season is only read" with scenarios {
+  with_tool(() => {
+    write_file("season.json", two_nights)
+    expect run_night(three_players, level_scores, in_season).exit_code == 0
+    expect read_file("season.json") == two_nights
   })
 }
 
@@ -573,8 +592,6 @@ test "even sides come before turns, and before avoiding a rematch" with scenario
 
     """
   with_tool(() => {
-    write_file("night.json", three_players)
-    write_file("star.csv", "name,role,score\nAnn,player,1\nBo,player,1\nCy,player,9\n")
     write_file(
       "season.json",
       `
@@ -582,8 +599,7 @@ test "even sides come before turns, and before avoiding a rematch" with scenario
          {"night": "2027-01-05", "red": ["Bo"], "blue": ["Ann"], "out": ["Cy"]}]
         `,
     )
-    expect run_command("night.json star.csv --season season.json")
-      == CommandResult { stdout: expected }
+    expect run_night(three_players, one_star, in_season) == CommandResult { stdout: expected }
   })
 }
 
@@ -603,25 +619,14 @@ test "avoiding a rematch comes before favorite roles" with scenarios {
     In a favorite role: 2 of 4
 
     """
+  sheet = "name,role,score\nAnn,tank,9\nBo,tank,5\nCy,tank,1\nDi,tank,9\n"
+    + "Ann,healer,9\nBo,healer,9\nCy,healer,5\nDi,healer,1\n"
   with_tool(() => {
-    write_file(
-      "night.json",
-      `
-        {"roles": {"tank": 1, "healer": 1},
-         "friends": [{"name": "Ann"}, {"name": "Bo"}, {"name": "Cy"}, {"name": "Di"}]}
-        `,
-    )
-    write_file(
-      "mixed.csv",
-      "name,role,score\nAnn,tank,9\nBo,tank,5\nCy,tank,1\nDi,tank,9\n"
-        + "Ann,healer,9\nBo,healer,9\nCy,healer,5\nDi,healer,1\n",
-    )
     write_file(
       "season.json",
       `[{"night": "2027-01-04", "red": ["Cy", "Di"], "blue": ["Ann", "Bo"], "out": []}]`,
     )
-    expect run_command("night.json mixed.csv --season season.json")
-      == CommandResult { stdout: expected }
+    expect run_night(two_roles, sheet, in_season) == CommandResult { stdout: expected }
   })
 }
 
@@ -632,21 +637,24 @@ fn refusal(message: Str) -> CommandResult {
 test "a season that's missing or wrong exits with 2, and says where" with scenarios {
   monday = `{"night": "Mon", "red": ["Ann"], "blue": ["Bo"], "out": []}`
   with_tool(() => {
-    expect run_in_season(three_players) == refusal(`"season.json": no such file or folder`)
+    expect run_night(three_players, level_scores, in_season)
+      == refusal(`"season.json": no such file or folder`)
 
     write_file("season.json", "[{monday}, {monday}]")
-    expect run_in_season(three_players) == refusal("season.json: there are two nights named Mon")
+    expect run_night(three_players, level_scores, in_season)
+      == refusal("season.json: there are two nights named Mon")
 
     write_file("season.json", "[{monday.replace("Bo", "Ann")}]")
-    expect run_in_season(three_players) == refusal("season.json: the night Mon has Ann twice")
+    expect run_night(three_players, level_scores, in_season)
+      == refusal("season.json: the night Mon has Ann twice")
 
     write_file("season.json", "[\n{monday},\n{monday.replace("out", "bench")}]")
-    unknown = run_in_season(three_players)
+    unknown = run_night(three_players, level_scores, in_season)
     expect unknown.exit_code == 2 and unknown.stderr.starts_with("fair-sides: season.json:3: ")
     expect unknown.stderr.contains("bench")
 
     write_file("season.json", "[]")
-    expect run_command("tonight.json scores.csv --season season.json")
+    expect run_night(example_night, example_scores, in_season)
       == refusal(`tonight.json: "last_night" can't name anyone, since the season gives last night`)
   })
 }
@@ -713,15 +721,15 @@ test "a night is saved, redone for a latecomer, and followed by the next" with s
 
     """
   with_tool(() => {
-    expect run_in_season(four, "--save 2027-01-04")
+    expect run_night(four, level_scores, "{save_as} 2027-01-04")
       == CommandResult { stdout: first, stderr: new_season("season.json") }
-    expect run_in_season(five, "--save 2027-01-04") == CommandResult {
+    expect run_night(five, level_scores, "{save_as} 2027-01-04") == CommandResult {
       stdout: redone,
       stderr: "fair-sides: the night 2027-01-04 was already saved, so it's redone and replaced\n"
         + no_place(`"Bo"`),
     }
 
-    expect run_in_season(five.replace(`["Ann", "Di"], `, ""), "--save 2027-01-05")
+    expect run_night(five.replace(`["Ann", "Di"], `, ""), level_scores, "{save_as} 2027-01-05")
       == CommandResult { stdout: next }
     expect read_file("season.json")
       == `
@@ -738,9 +746,9 @@ test "three friends take turns, and redoing any night changes nothing" with scen
   with_tool(() => {
     var benched = List<Text>()
     for night in 0..6 {
-      first = run_in_season(three_players, "--save n{night}")
+      first = run_night(three_players, level_scores, "{save_as} n{night}")
       saved = read_file("season.json")
-      again = run_in_season(three_players, "--save n{night}")
+      again = run_night(three_players, level_scores, "{save_as} n{night}")
       expect first.stderr == if night == 0 { new_season("season.json") } else { "" }
       expect again.stderr.contains("replaced")
       expect again.stdout == first.stdout and read_file("season.json") == saved
@@ -751,17 +759,12 @@ test "three friends take turns, and redoing any night changes nothing" with scen
   })
 }
 
-const two_nights = `
-  [{"night": "Mon", "red": ["Ann"], "blue": ["Bo"], "out": ["Cy"]},
-   {"night": "Tue", "red": ["Ann"], "blue": ["Cy"], "out": ["Bo"]}]
-  `
-
 test "a near miss in an earlier night, or in one that's redone, saves nothing" with scenarios {
   (list, night) = each(("out", "Mon"), ("blue", "Tue"))
   misspelled = two_nights.replace("{list}\": [\"Cy", "{list}\": [\"cy")
   with_tool(() => {
     write_file("season.json", misspelled)
-    expect run_in_season(three_players, "--save {each("Tue", "Wed")}")
+    expect run_night(three_players, level_scores, "{save_as} {each("Tue", "Wed")}")
       == refusal("season.json: the night {night} has \"cy\", but tonight it's \"Cy\"")
     expect read_file("season.json") == misspelled
   })
@@ -770,13 +773,14 @@ test "a near miss in an earlier night, or in one that's redone, saves nothing" w
 test "--save needs a season, and a name that isn't blank or an earlier night's" with scenarios {
   with_tool(() => {
     write_file("season.json", two_nights)
-    expect run_in_season(three_players, "--save Mon")
+    expect run_night(three_players, level_scores, "{save_as} Mon")
       == refusal("season.json: there's already a night Mon, and only the last one can be redone")
 
-    blank = run_in_season(three_players, each("--save=", "--save ' '", "--save \u{200e}"))
+    no_name = each("--save=", "--save ' '", "--save \u{200e}")
+    blank = run_night(three_players, level_scores, "{in_season} {no_name}")
     expect blank.exit_code == 2 and blank.stdout == "" and blank.stderr.contains("blank")
 
-    alone = run_command("night.json level.csv --save Wed")
+    alone = run_night(three_players, level_scores, "--save Wed")
     expect alone.exit_code == 2 and alone.stdout == "" and alone.stderr.contains("needs --season")
     expect read_file("season.json") == two_nights
   })
@@ -785,26 +789,30 @@ test "--save needs a season, and a name that isn't blank or an earlier night's" 
 test "a run that finds no lineup, or can't read the season, saves nothing" with scenarios {
   too_few = three_players.replace(`"player": 1`, `"player": 2`)
   with_tool(() => {
-    expect run_in_season(too_few, "--save Tue").exit_code == 1 and read_file("season.json") is none
+    expect run_night(too_few, level_scores, "{save_as} Tue").exit_code == 1
+      and read_file("season.json") is none
 
     write_file("season.json", two_nights)
-    result = run_in_season(too_few, "--save Tue")
+    result = run_night(too_few, level_scores, "{save_as} Tue")
     expect result.exit_code == 1 and not result.stderr.contains("replaced")
     expect read_file("season.json") == two_nights
 
     damaged = two_nights.first_bytes(each(0, 70))
     write_file("season.json", damaged)
-    expect run_in_season(three_players, "--save Wed").exit_code == 2
+    expect run_night(three_players, level_scores, "{save_as} Wed").exit_code == 2
     expect read_file("season.json") == damaged
   })
 }
 
+// Saves the night whose files are already written, so that only the run meets the disk's faults.
+fn save_command(name: Str) -> Text { "{both_files} {save_as} {name}" }
+
 test "a season that can't be written stays as it was, and no lineup is printed" with scenarios {
   with_tool(() => {
     write_file("season.json", two_nights)
-    expect run_in_season(three_players).exit_code == 0
+    write_night(three_players, level_scores)
     scenarios.main_host().edit_disk((edit disk) => disk.free_bytes = 0)
-    result = run_command("night.json level.csv --season season.json --save {each("Tue", "Wed")}")
+    result = run_command(save_command(each("Tue", "Wed")))
     expect result.exit_code == 3 and result.stdout == ""
     expect result.stderr.starts_with("fair-sides: the night couldn't be saved: ")
     expect read_file("season.json") == two_nights
@@ -813,25 +821,22 @@ test "a season that can't be written stays as it was, and no lineup is printed" 
 
 test "a season in a folder that isn't there can't be written" with scenarios {
   with_tool(() => {
-    write_file("night.json", three_players)
-    folder = each("nowhere", "night.json")
-    result = run_command("night.json tanks.csv --season {folder}/season.json --save Mon")
+    folder = each("nowhere", "tonight.json")
+    result = run_night(three_players, tank_scores, "--season {folder}/season.json --save Mon")
     expect result.exit_code == 3 and result.stdout == ""
   })
 }
-
-const save_as = "night.json level.csv --season season.json --save "
 
 test "wherever the disk fails once, the night is both saved and printed, or neither"
     with scenarios {
   (has_file, name) = each((false, "Wed"), (true, "Wed"), (true, "Tue"))
   with_tool(() => {
     if has_file { write_file("season.json", two_nights) }
-    _ = run_in_season(three_players)
+    write_night(three_players, level_scores)
     before = read_file("season.json")
     changes_that_work = each(0..8)
     scenarios.main_host().edit_disk((edit disk) => disk.failing_changes = [changes_that_work])
-    result = run_command(save_as + name)
+    result = run_command(save_command(name))
     is_saved = read_file("season.json") != before
     expect result.exit_code == if is_saved { 0 } else { 3 }
     expect result.stdout.starts_with("Red") == is_saved
@@ -842,9 +847,9 @@ test "wherever the disk fails once, the night is both saved and printed, or neit
 test "a disk that gives out once the file is replaced isn't said to have left it" with scenarios {
   with_tool(() => {
     write_file("season.json", two_nights)
-    expect run_in_season(three_players).exit_code == 0
+    write_night(three_players, level_scores)
     scenarios.main_host().edit_disk((edit disk) => disk.syncs_before_failure = 1)
-    result = run_command(save_as + "Wed")
+    result = run_command(save_command("Wed"))
     expect result.exit_code == 3 and result.stdout == ""
     expect result.stderr.starts_with("fair-sides: the night was written, but may not last, ")
     expect read_file("season.json")?.count("night") == 3
@@ -854,23 +859,17 @@ test "a disk that gives out once the file is replaced isn't said to have left it
 test "a save that's killed or loses power leaves the old season or the new" with scenarios {
   with_tool(() => {
     write_file("season.json", two_nights)
-    expect run_in_season(three_players).exit_code == 0
-    scenarios.check_all_or_nothing(save_as + each("Tue", "Wed"))
+    write_night(three_players, level_scores)
+    scenarios.check_all_or_nothing(save_command(each("Tue", "Wed")))
   })
 }
 
 test "two saves at once are as if one came after the other" with scenarios {
   with_tool(() => {
     if each(true, false) { write_file("season.json", two_nights) }
-    _ = run_in_season(three_players)
-    scenarios.check_concurrent(save_as + "Wed", save_as + each("Tue", "Wed", "wed", "Thu"))
+    write_night(three_players, level_scores)
+    scenarios.check_concurrent(save_command("Wed"), save_command(each("Tue", "Wed", "wed", "Thu")))
   })
-}
-
-fn run_close_enough(night: Str, sheet: Str, options: Str) -> CommandResult {
-  write_file("night.json", night)
-  write_file("past.csv", "name,role,score\n{sheet}")
-  run_command("night.json past.csv --close-enough {options}")
 }
 
 const two_roles = `
@@ -878,10 +877,10 @@ const two_roles = `
    "friends": [{"name": "Ann"}, {"name": "Bo"}, {"name": "Cy"}, {"name": "Di"}]}
   `
 
-const one_star = "Ann,player,1\nBo,player,1\nCy,player,9\n"
+const one_star = "name,role,score\nAnn,player,1\nBo,player,1\nCy,player,9\n"
 
 test "a gap that's just close enough buys favorite roles" with scenarios {
-  sheet = "Ann,tank,4\nBo,tank,3\nCy,tank,9\nDi,tank,8\n"
+  sheet = "name,role,score\nAnn,tank,4\nBo,tank,3\nCy,tank,9\nDi,tank,8\n"
     + "Ann,healer,2\nBo,healer,2\nCy,healer,6\nDi,healer,9\n"
   pleased = """
     Red, rated 113
@@ -912,8 +911,9 @@ test "a gap that's just close enough buys favorite roles" with scenarios {
 
     """
   with_tool(() => {
-    expect run_close_enough(two_roles, sheet, "6") == CommandResult { stdout: pleased }
-    expect run_close_enough(two_roles, sheet, each("5", "0")) == CommandResult { stdout: level }
+    expect run_night(two_roles, sheet, "--close-enough 6") == CommandResult { stdout: pleased }
+    expect run_night(two_roles, sheet, "--close-enough {each("5", "0")}")
+      == CommandResult { stdout: level }
   })
 }
 
@@ -958,17 +958,16 @@ test "a gap that's close enough lets us take turns, and isn't saved" with scenar
          {"night": "2027-01-05", "red": ["Ann"], "blue": ["Bo"], "out": ["Cy"]}]
         `,
     )
-    options = "25 --season season.json"
-    expect run_close_enough(three_players, one_star, "{options} --save 2027-01-06")
+    options = "--close-enough 25 {in_season}"
+    expect run_night(three_players, one_star, "{options} --save 2027-01-06")
       == CommandResult { stdout: first }
     saved = read_file("season.json") else panic("it was just saved")
     expect saved.ends_with(
       `{"night":"2027-01-06","red":["Bo"],"blue":["Cy"],"out":["Ann"]}` + "\n]\n"
     )
-    expect run_close_enough(three_players, one_star, "{options} --save 2027-01-06").stdout == first
-    expect run_close_enough(three_players, one_star, options) == CommandResult { stdout: next }
-    expect run_command("night.json past.csv --season season.json").stdout
-      .contains("Rating gap: 0\n")
+    expect run_night(three_players, one_star, "{options} --save 2027-01-06").stdout == first
+    expect run_night(three_players, one_star, options) == CommandResult { stdout: next }
+    expect run_night(three_players, one_star, in_season).stdout.contains("Rating gap: 0\n")
   })
 }
 
@@ -992,9 +991,9 @@ test "a gap that's close enough avoids last night's teams" with scenarios {
     In a favorite role: 4 of 4
 
     """
+  sheet = "name,role,score\nAnn,player,9\nBo,player,7\nCy,player,5\nDi,player,1\n"
   with_tool(() => {
-    expect run_close_enough(night, "Ann,player,9\nBo,player,7\nCy,player,5\nDi,player,1\n", "26")
-      == CommandResult { stdout: expected }
+    expect run_night(night, sheet, "--close-enough 26") == CommandResult { stdout: expected }
   })
 }
 
@@ -1004,7 +1003,7 @@ test "if no gap is close enough, the narrowest wins" with scenarios {
      "friends": [{"name": "Ann", "likes": ["healer"]}, {"name": "Bo", "likes": ["tank"]},
        {"name": "Cy"}, {"name": "Di"}]}
     `
-  sheet = "Ann,tank,2\nBo,tank,4\nCy,tank,2\nDi,tank,4\n"
+  sheet = "name,role,score\nAnn,tank,2\nBo,tank,4\nCy,tank,2\nDi,tank,4\n"
     + "Ann,healer,5\nBo,healer,5\nCy,healer,3\nDi,healer,2\n"
   expected = """
     Red, rated 100
@@ -1021,7 +1020,7 @@ test "if no gap is close enough, the narrowest wins" with scenarios {
 
     """
   with_tool(() => {
-    expect run_close_enough(night, sheet, "5") == CommandResult { stdout: expected }
+    expect run_night(night, sheet, "--close-enough 5") == CommandResult { stdout: expected }
   })
 }
 
@@ -1030,7 +1029,7 @@ test "if every gap is close enough, the narrowest breaks the last tie" with scen
     {"roles": {"player": 2}, "together": [["Ann", "Ed"]],
      "friends": [{"name": "Ann"}, {"name": "Bo"}, {"name": "Cy"}, {"name": "Di"}, {"name": "Ed"}]}
     `
-  sheet = "Ann,player,9\nBo,player,7\nCy,player,1\nDi,player,8\nEd,player,4\n"
+  sheet = "name,role,score\nAnn,player,9\nBo,player,7\nCy,player,1\nDi,player,8\nEd,player,4\n"
   expected = """
     Red, rated 110
       player  Ann  70
@@ -1049,28 +1048,29 @@ test "if every gap is close enough, the narrowest breaks the last tie" with scen
 
     """
   with_tool(() => {
-    expect run_close_enough(night, sheet, "800") == CommandResult { stdout: expected }
+    expect run_night(night, sheet, "--close-enough 800") == CommandResult { stdout: expected }
   })
 }
 
 test "--close-enough takes just a whole number from 0 to 800" with scenarios {
   value = each("2.5", "-1", "801", "ten", "''", "1e2", "99999999999999999999", "")
   with_tool(() => {
-    result = run_close_enough(three_players, one_star, value)
+    result = run_night(three_players, one_star, "--close-enough {value}")
     expect result.exit_code == 2 and result.stdout == ""
     expect result.stderr.lines()[0].contains("--close-enough")
   })
 }
 
 test "a role that I've never played isn't my favorite" with scenarios {
-  sheet = "Ann,tank,1\nBo,tank,9\nCy,tank,2\nDi,tank,8\nBo,healer,5\nDi,healer,5\n"
+  sheet = "name,role,score\nAnn,tank,1\nBo,tank,9\nCy,tank,2\nDi,tank,8\nBo,healer,5\nDi,healer,5\n"
   with_tool(() => {
-    expect run_close_enough(two_roles, sheet, "800").stdout.ends_with("favorite role: 2 of 4\n")
+    expect run_night(two_roles, sheet, "--close-enough 800").stdout
+      .ends_with("favorite role: 2 of 4\n")
   })
 }
 
 test "we get the roles that we've played, even if others are rated higher" with scenarios {
-  sheet = "Ann,tank,1\nBo,tank,8\nCy,tank,2\nDi,tank,9\nBo,healer,5\nDi,healer,4\n"
+  sheet = "name,role,score\nAnn,tank,1\nBo,tank,8\nCy,tank,2\nDi,tank,9\nBo,healer,5\nDi,healer,4\n"
     + "Gus,healer,1\nGus,healer,2\nGus,healer,3\n"
   expected = """
     Red, rated 101
@@ -1087,7 +1087,7 @@ test "we get the roles that we've played, even if others are rated higher" with 
 
     """
   with_tool(() => {
-    expect run_close_enough(two_roles, sheet, "800")
+    expect run_night(two_roles, sheet, "--close-enough 800")
       == CommandResult { stdout: expected, stderr: lowered_to(5) }
   })
 }
@@ -1112,12 +1112,12 @@ test "a role that I list counts unplayed, and so does any if I've played none" w
     In a favorite role: 4 of 4
 
     """
+  sheet = "name,role,score\nAnn,tank,9\nBo,tank,1\nCy,healer,1\nGus,healer,9\n"
   with_tool(() => {
-    expect run_close_enough(night, "Ann,tank,9\nBo,tank,1\nCy,healer,1\nGus,healer,9\n", "800")
-      == CommandResult {
-        stdout: expected,
-        stderr: "fair-sides: no past scores for Di, so those ratings are a guess\n",
-      }
+    expect run_night(night, sheet, "--close-enough 800") == CommandResult {
+      stdout: expected,
+      stderr: "fair-sides: no past scores for Di, so those ratings are a guess\n",
+    }
   })
 }
 
@@ -1126,7 +1126,7 @@ test "a slip in a redo is refused with both spellings, and saves nothing" with s
     each(("tue", `"tue"`, "Tue"), ("Tue ", `"Tue " (typed "Tue ")`, "Tue"), ("MON", `"MON"`, "Mon"))
   with_tool(() => {
     write_file("season.json", two_nights)
-    expect run_in_season(three_players, "--save '{written}'")
+    expect run_night(three_players, level_scores, "{save_as} '{written}'")
       == refusal("season.json: {shown} can't be a new night, since there's already \"{meant}\"")
     expect read_file("season.json") == two_nights
   })
@@ -1158,12 +1158,12 @@ test "a season that already has alike nights opens, and its last can be redone" 
          {"night": "mon", "red": ["Ann"], "blue": ["Cy"], "out": ["Bo"]}]
         `,
     )
-    expect run_in_season(three_players, "--save mon") == CommandResult {
+    expect run_night(three_players, level_scores, "{save_as} mon") == CommandResult {
       stdout: expected,
       stderr: "fair-sides: the night mon was already saved, so it's redone and replaced\n",
     }
 
-    expect run_in_season(three_players, "--save MON")
+    expect run_night(three_players, level_scores, "{save_as} MON")
       == refusal(`season.json: "MON" can't be a new night, since there's already "Mon" and "mon"`)
     expect read_file("season.json")?.count("night") == 3
   })
@@ -1189,9 +1189,8 @@ test "a slip in the season's path starts a new season, and says so" with scenari
     """
   with_tool(() => {
     write_file("season.json", two_nights)
-    write_file("night.json", three_players)
-    write_file("past.csv", "name,role,score\nAnn,player,9\nBo,player,9\nCy,player,1\n")
-    expect run_command("night.json past.csv --season saeson.json --save Wed")
+    sheet = "name,role,score\nAnn,player,9\nBo,player,9\nCy,player,1\n"
+    expect run_night(three_players, sheet, "--season saeson.json --save Wed")
       == CommandResult { stdout: expected, stderr: new_season("saeson.json") }
   })
 }
@@ -1202,10 +1201,10 @@ test "whatever goes wrong, we hear of a new season just if its file was made" wi
   (had, trouble) = (each(none, some("[]"), some(two_nights)), each(Trouble.all))
   with_tool(() => {
     if had is some(text) { write_file("season.json", text) }
-    _ = run_in_season(three_players)
+    write_night(three_players, level_scores)
     match trouble {
       :no_trouble => {}
-      :no_lineup => write_file("night.json", three_players.replace(`"player": 1`, `"player": 2`))
+      :no_lineup => write_file("tonight.json", three_players.replace(`"player": 1`, `"player": 2`))
       :disk_fails_once => {
         changes_that_work = each(0..8)
         scenarios.main_host().edit_disk((edit disk) => disk.failing_changes = [changes_that_work])
@@ -1216,7 +1215,7 @@ test "whatever goes wrong, we hear of a new season just if its file was made" wi
       }
     }
 
-    result = run_command(save_as + "Tue")
+    result = run_command(save_command("Tue"))
     was_made = had is none and read_file("season.json") is not none
     expect result.stderr.count("new season") == Int(was_made)
   })
@@ -1243,8 +1242,9 @@ test "scores with a blank name or role get one warning, and the same ratings" wi
 
     """
   (more, rows) = each(("", "1 row"), ("Bo,,100\n", "2 rows"))
+  sheet = "name,role,score\nAnn,tank,9\nBo,tank,5\n,tank,100\n{more}"
   with_tool(() => {
-    expect run_close_enough(two_tanks, "Ann,tank,9\nBo,tank,5\n,tank,100\n{more}", "0")
+    expect run_night(two_tanks, sheet, "--close-enough 0")
       == CommandResult { stdout: expected, stderr: blank_rows(rows, 4) }
   })
 }
@@ -1281,8 +1281,7 @@ test "every row with nothing visible in its name or role is counted, and no othe
   }
 
   with_tool(() => {
-    write_file("tanks.csv", sheet)
-    result = run_night(two_tanks)
+    result = run_night(two_tanks, sheet)
     warning = lines.first().map(line => blank_rows(lines.size.with_noun("row"), line))
     expect result.exit_code == 0 and result.stderr == (warning else "")
   })
@@ -1294,8 +1293,9 @@ fn no_place(names: Str) -> Text {
 }
 
 test "a friend whom two pairs always bench is told why" with scenarios {
+  night = party_night(2, guests[..5], [["Ann", "Bo"], ["Cy", "Di"]])
   with_tool(() => {
-    expect run_party_night(2, guests[..5], [["Ann", "Bo"], ["Cy", "Di"]]) == CommandResult {
+    expect run_night(night, level_scores) == CommandResult {
       stdout: "Red, rated 100\n  tank  Ann  50\n  tank  Bo   50\n\n"
         + "Blue, rated 100\n  tank  Cy  50\n  tank  Di  50\n\n"
         + "Sitting out\n  Ed\n\n"
@@ -1315,7 +1315,7 @@ test "one warning names all who have no place, but for a party that's too large"
     `
   with_tool(() => {
     write_file("season.json", "[]")
-    expect run_in_season(night).stderr
+    expect run_night(night, level_scores, in_season).stderr
       == "fair-sides: \"Cy\", \"Di\" and \"Ed\" sit out, because they asked to stay together "
         + "and a side has only 2 seats\n"
         + no_place(`"Jo", "Bo" and "Ann"`)
@@ -1343,20 +1343,20 @@ test "we're told when the old draft takes away our turns" with scenarios {
     In a favorite role: 2 of 2
 
     """
-  sheet = "Ann,player,2\nBo,player,2\nCy,player,1\n"
+  sheet = "name,role,score\nAnn,player,2\nBo,player,2\nCy,player,1\n"
   with_tool(() => {
     write_file("season.json", `[{"night": "Mon", "red": ["Ann"], "blue": ["Bo"], "out": ["Cy"]}]`)
-    expect run_close_enough(three_players, sheet, "{each(30, 800)} --season season.json")
+    expect run_night(three_players, sheet, "--close-enough {each(30, 800)} {in_season}")
       == CommandResult { stdout: expected, stderr: lowered_to(0) }
   })
 }
 
 test "we're told that --close-enough is lowered even if the lineup is the same" with scenarios {
   with_tool(() => {
-    at_the_gap = run_close_enough(three_players, one_star, "25")
+    at_the_gap = run_night(three_players, one_star, "--close-enough 25")
     expect at_the_gap.stdout.contains("Rating gap: 0\nOld draft's gap: 25\n")
     expect at_the_gap.stderr == ""
-    expect run_close_enough(three_players, one_star, "26")
+    expect run_night(three_players, one_star, "--close-enough 26")
       == CommandResult { stdout: at_the_gap.stdout, stderr: lowered_to(25) }
   })
 }
