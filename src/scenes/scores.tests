@@ -13,6 +13,16 @@ fn blank_rows(rows: Str, line: Int) -> Text {
     + "and those games aren't counted for anyone\n"
 }
 
+// Adds a score to a sheet whose first column is a note. An empty row may come before it, and its
+// note may take two lines. Returns the line that it starts on.
+fn add_untidy_row(edit sheet: Text, edit rng: random.Rng, name: Str, role: Str) -> Int {
+  sheet.add(["", "", "\n", "\r\n", ",,,\n", "\"\",\"\",\"\",\"\"\n"][rng.below(6)])
+  line = sheet.count("\n") + 1
+  note = ["", "won", "\"two\nlines\""][rng.below(3)]
+  sheet.add("{note},{name},{role},3\n")
+  line
+}
+
 test "a game counts for its friend and role, even with a pasted no-break space" with scenarios {
   with_tool(() => {
     plain = run_night(two_tanks, tank_scores + "Ann,tank,0\n")
@@ -84,23 +94,22 @@ const role_cells: [(Str, Str?)] = [
   ("ann", none),
 ]
 
+const paddings: [Str] = ["", " ", "\u{a0}"]
+
 test "each near miss in untidy scores is reported once, with its first line" (seed: u64)
     with scenarios {
   var rng = random.new(seed), sheet = "note, name,role,score\n,Ann,tank,1\n,Zoë,tank,2\n"
   var expected = Map<(Text, Text), Text>()
   for _ in 0..rng.below(12) {
-    sheet.add(["", "", "\n", "\r\n", ",,,\n", "\"\",\"\",\"\",\"\"\n"][rng.below(6)])
-    line = sheet.count("\n") + 1
-    sheet.add(["", "won", "\"two\nlines\""][rng.below(3)])
-    for (column, cells) in [("name", name_cells), ("role", role_cells)] {
-      (written, meant) = cells[rng.below(cells.size)]
-      sheet.add(",{written}{["", " ", "\u{a0}"][rng.below(3)]}")
-      if meant is some(name) {
-        _ = expected.get_or_insert((column, written), uncounted(column, written, line, name))
+    name = name_cells[rng.below(name_cells.size)]
+    role = role_cells[rng.below(role_cells.size)]
+    (after_name, after_role) = (paddings[rng.below(3)], paddings[rng.below(3)])
+    line = add_untidy_row(edit sheet, edit rng, name.0 + after_name, role.0 + after_role)
+    for (column, (written, meant)) in [("name", name), ("role", role)] {
+      if meant is some(known) {
+        _ = expected.get_or_insert((column, written), uncounted(column, written, line, known))
       }
     }
-
-    sheet.add(",3\n")
   }
 
   night = `{"roles": {"tank": 1}, "friends": [{"name": "Ann"}, {"name": "Zoë"}]}`
@@ -145,22 +154,19 @@ const blank_cells: [Str] = [
 
 const filled_cells: [Str] = ["Gone", "-", "0", " x ", "\u{200e}x", "李"]
 
+fn draw_cell(edit rng: random.Rng) -> Text {
+  cells = if rng.below(4) == 0 { blank_cells } else { filled_cells }
+  cells[rng.below(cells.size)]
+}
+
 test "every row with nothing visible in its name or role is counted, and no other" (seed: u64)
     with scenarios {
   var rng = random.new(seed), sheet = "note,name,role,score\n,Ann,tank,1\n,Bo,tank,2\n"
   var lines = List<Int>()
   for _ in 0..rng.below(8) {
-    sheet.add(["", "", "\n", "\r\n", ",,,\n", "\"\",\"\",\"\",\"\"\n"][rng.below(6)])
-    line = sheet.count("\n") + 1
-    sheet.add(["", "won", "\"two\nlines\""][rng.below(3)])
-    for _ in ["name", "role"] {
-      is_blank = rng.below(4) == 0
-      cells = if is_blank { blank_cells } else { filled_cells }
-      sheet.add(",{cells[rng.below(cells.size)]}")
-      if is_blank { lines.push_unique(line) }
-    }
-
-    sheet.add(",3\n")
+    (name, role) = (draw_cell(edit rng), draw_cell(edit rng))
+    line = add_untidy_row(edit sheet, edit rng, name, role)
+    if blank_cells.has(name) or blank_cells.has(role) { lines.push(line) }
   }
 
   with_tool(() => {
