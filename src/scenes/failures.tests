@@ -3,7 +3,8 @@ import glue
 import server/scenarios { CommandResult, run_command, start_command, write_file }
 import ../legacy { OldScript }
 import ../main {
-  both_files, example_night, example_scores, run_night, tank_scores, with_tool, write_night,
+  both_files, example_night, example_scores, level_scores, run_night, tank_scores, with_tool,
+  write_night,
 }
 
 test "a night with no lineup exits with 1, and prints no sides" with scenarios {
@@ -12,6 +13,33 @@ test "a night with no lineup exits with 1, and prints no sides" with scenarios {
       exit_code: 1,
       stderr: "fair-sides: no lineup: the roles need 2 friends, but there are 0\n",
     }
+  })
+}
+
+test "the reason for no lineup is too few friends, too few for a role, or the wishes"
+    with scenarios {
+  too_few = `
+    {"roles": {"tank": 1, "healer": 1},
+     "friends": [{"name": "Ann"}, {"name": "Bo"}, {"name": "Cy"}]}
+    `
+  one_healer = `
+    {"roles": {"tank": 1, "healer": 1},
+     "friends": [{"name": "Ann", "refuses": ["healer"]}, {"name": "Bo", "refuses": ["healer"]},
+       {"name": "Cy", "refuses": ["healer"]}, {"name": "Di"}]}
+    `
+  three_pairs = `
+    {"roles": {"player": 3}, "together": [["Ann", "Bo"], ["Cy", "Di"], ["Ed", "Flo"]],
+     "friends": [{"name": "Ann"}, {"name": "Bo"}, {"name": "Cy"}, {"name": "Di"}, {"name": "Ed"},
+       {"name": "Flo"}]}
+    `
+  (night, reason) = each(
+    (too_few, "the roles need 4 friends, but there are 3"),
+    (one_healer, "2 friends have to play healer, but 1 will"),
+    (three_pairs, "the roles can't be covered with these refusals and requests to stay together"),
+  )
+  with_tool(() => {
+    expect run_night(night, level_scores)
+      == CommandResult { exit_code: 1, stderr: "fair-sides: no lineup: {reason}\n" }
   })
 }
 

@@ -81,3 +81,32 @@ test "with one on a side, last night's two don't meet again if others are as eve
     expect report.contains("Sitting out\n  {benched}\n\nRating gap: 17\n")
   })
 }
+
+test "the report counts repeated pairs, and last night may name someone who's away" with scenarios {
+  night = `
+    {"roles": {"player": 2}, "together": [["Bo", "Cy"]],
+     "last_night": {"red": ["Ann", "Di", "Gus"], "blue": ["Bo", "Cy", "Ed"]},
+     "friends": [{"name": "Ann"}, {"name": "Bo"}, {"name": "Cy"}, {"name": "Di"}, {"name": "Ed"}]}
+    `
+  sheet = "name,role,score\nAnn,player,9\nBo,player,9\nCy,player,1\nDi,player,1\nEd,player,1\n"
+  expected = """
+    Red, rated 105
+      player  Ann  65
+      player  Ed   40
+
+    Blue, rated 105
+      player  Bo  65
+      player  Cy  40
+
+    Sitting out
+      Di
+
+    Rating gap: 0
+    Old draft's gap: 0 (not legal: it parts Bo and Cy)
+    Pairs of teammates repeated from last night: 1
+
+    """
+  with_tool(() => {
+    expect run_night(night, sheet) == CommandResult { stdout: expected }
+  })
+}

@@ -100,6 +100,26 @@ test "a friend whom two pairs always bench is told why" with scenarios {
   })
 }
 
+test "a friend who refuses every role is told so, beside a party that's too large" with scenarios {
+  night = `
+    {"roles": {"tank": 1}, "together": [["Ann", "Bo"]],
+     "friends": [{"name": "Ann"}, {"name": "Bo"}, {"name": "Cy", "refuses": ["tank"]},
+       {"name": "Di"}, {"name": "Ed"}]}
+    `
+  with_tool(() => {
+    write_file("season.json", "[]")
+    expect run_night(night, level_scores, in_season) == CommandResult {
+      stdout: "Red, rated 50\n  tank  Di  50\n\nBlue, rated 50\n  tank  Ed  50\n\n"
+        + "Sitting out\n  Ann (streak 0)\n  Bo (streak 0)\n  Cy (streak 0)\n\n"
+        + "Rating gap: 0\nOld draft's gap: 0 (not legal: it parts Ann and Bo)\n"
+        + "In a favorite role: 2 of 2\n",
+      stderr: "fair-sides: \"Ann\" and \"Bo\" sit out, because they asked to stay together "
+        + "and a side has only 1 seat\n"
+        + no_place(`"Cy"`),
+    }
+  })
+}
+
 test "one warning names all who have no place, but for a party that's too large" with scenarios {
   night = `
     {"roles": {"tank": 1, "healer": 1}, "together": [["Ann", "Bo"], ["Cy", "Di", "Ed"]],

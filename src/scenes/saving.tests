@@ -149,6 +149,17 @@ test "--save needs a season, and a name that isn't blank or an earlier night's" 
   })
 }
 
+test "an earlier night's name is refused before there's any search for a lineup" with scenarios {
+  seats = each(1, 2)  // Three friends are too few for two.
+  night = three_players.replace(`"player": 1`, "\"tank\": {seats}")
+  with_tool(() => {
+    write_file("season.json", two_nights)
+    expect run_night(night, level_scores, "{save_as} Mon")
+      == refusal("season.json: there's already a night Mon, and only the last one can be redone")
+    expect read_file("season.json") == two_nights
+  })
+}
+
 test "a slip in a redo is refused with both spellings, and saves nothing" with scenarios {
   (written, shown, meant) =
     each(("tue", `"tue"`, "Tue"), ("Tue ", `"Tue " (typed "Tue ")`, "Tue"), ("MON", `"MON"`, "Mon"))

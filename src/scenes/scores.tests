@@ -23,6 +23,21 @@ fn add_untidy_row(edit sheet: Text, edit rng: random.Rng, name: Str, role: Str) 
   line
 }
 
+test "a spreadsheet's scores are read, whatever their columns and line ends" with scenarios {
+  night = `
+    {"roles": {"tank": 1},
+     "friends": [{"name": "Ann", "likes": ["tank"]}, {"name": "Bo"}, {"name": "Cy"}]}
+    `
+  sheet = "\u{feff}score,date,role,name\r\n9,Mon,tank, Ann \r\n,,,\r\n-1.5,Mon,tank,Bo\r\n"
+    + "5,Mon, tank,Gus\r\n2,Tue,tank,Cy\r\n"
+  with_tool(() => {
+    expect run_night(night, sheet) == CommandResult {
+      stdout: "Red, rated 31\n  tank  Bo  31\n\nBlue, rated 44\n  tank  Cy  44\n\n"
+        + "Sitting out\n  Ann\n\nRating gap: 13\nOld draft's gap: 25\nIn a favorite role: 2 of 2\n",
+    }
+  })
+}
+
 test "a game counts for its friend and role, even with a pasted no-break space" with scenarios {
   with_tool(() => {
     plain = run_night(two_tanks, tank_scores + "Ann,tank,0\n")

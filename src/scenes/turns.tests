@@ -131,3 +131,16 @@ test "a season that's missing or wrong exits with 2, and says where" with scenar
       == refusal(`tonight.json: "last_night" can't name anyone, since the season gives last night`)
   })
 }
+
+test "last_night is refused beside a season's nights, which stay as they were" with scenarios {
+  night = `
+    {"roles": {"tank": 1}, "last_night": {"red": ["Ann"], "blue": ["Cy"]},
+     "friends": [{"name": "Ann"}, {"name": "Bo"}, {"name": "Cy"}]}
+    `
+  with_tool(() => {
+    write_file("season.json", two_nights)
+    expect run_night(night, level_scores, in_season)
+      == refusal(`tonight.json: "last_night" can't name anyone, since the season gives last night`)
+    expect read_file("season.json") == two_nights
+  })
+}
