@@ -10,15 +10,14 @@ import json
 import scan
 import system
 import ./legacy { OldScript }
-import ./names { Mention, in_a_list }
+import ./names { Mention }
 import ./night { CloseEnough, Night }
 import ./outcome { Outcome }
-import ./parties
-import ./placeless
 import ./report
 import ./scores { Score, Sheet }
 import ./season { Record, follows }
 import ./tonight
+import ./warnings
 
 // Splits friends into two evenly matched sides, with every role covered.
 data Options {
@@ -154,11 +153,8 @@ fn save_night(file: cli.File, kept: Kept, record: Record) -> Bool {
     finish_saving(file, kept, text, e)
   }
 
-  warn_of_new_season(file, kept)
-  if kept.nights.last()?.night == record.night {
-    Log.line("fair-sides: the night {record.night} was already saved, so it's redone and replaced")
-  }
-
+  warnings.give(warnings.about_written_file(file, kept.snapshot))
+  warnings.give(warnings.about_saved_night(record.night, kept.nights))
   true
 }
 
@@ -168,14 +164,8 @@ fn finish_saving(file: cli.File, kept: Kept, text: Str, error: io.Error) {
   now = file_changes.snapshot(file.path()) catch _ { fail unsaved(error) }
   if not (now.bytes is some(held) and held == text.bytes) { fail unsaved(error) }
   now.replace_if_unchanged(file.path(), text) catch e {
-    warn_of_new_season(file, kept)  // The redo will find the file there.
+    warnings.give(warnings.about_written_file(file, kept.snapshot))
     fail Failure.broke("the night was written, but may not last, so please redo it: {e}")
-  }
-}
-
-fn warn_of_new_season(file: cli.File, kept: Kept) {
-  if kept.snapshot.bytes is none {
-    Log.line("fair-sides: {file} wasn't there, so it's a new season")
   }
 }
 
@@ -261,50 +251,6 @@ fn pick_in_season(file: cli.File, save: Mention?, night: Night, past: [Score]) -
   }
 }
 
-fn warn_of_near_misses(night: Night, past: Sheet) {
-  claim Log.line.calls.size == scores.uncounted(night, past).size
-
-  for games in scores.uncounted(night, past) { Log.line("fair-sides: {games}") }
-}
-
-fn warn_of_blank_rows(past: Sheet) {
-  lines = scores.blank_lines(past)
-  first = lines.first() else return
-  rows: LogLine = if lines.size == 1 { "1 row" } else { "{lines.size} rows" }
-  Log.line(
-    "fair-sides: the scores have {rows} with a blank name or role, first on line {first}, and those games aren't counted for anyone"
-  )
-}
-
-fn warn_of_large_parties(night: Night) {
-  claim Log.line.calls.size == parties.too_large(night).size
-
-  seats = system.unquoted_line(night.side_size().with_noun("seat", "seats"))
-  for party in parties.too_large(night) {
-    Log.line(
-      "fair-sides: {party} sit out, because they asked to stay together and a side has only {seats}"
-    )
-  }
-}
-
-fn warn_of_placeless(picked: Outcome) {
-  claim Log.line.calls.size == Int(not placeless.find(picked.night, picked.places).is_empty())
-
-  ids = placeless.find(picked.night, picked.places)
-  if ids.is_empty() { return }
-  friends = in_a_list(ids.map(id => picked.night.friends[id].name))
-  Log.line(
-    "fair-sides: {friends} can't play, because the refusals and requests to stay together leave them no place"
-  )
-}
-
-fn warn_of_lowering(picked: Outcome) {
-  claim Log.line.calls.size == Int(picked.lowered_to() is not none)
-
-  gap = picked.lowered_to() else return
-  Log.line("fair-sides: --close-enough is lowered to {gap}, which is the old draft's gap")
-}
-
 fn run(options: Options) {
   // It prints the report on the night in tonight's file, after any season, and nothing else.
   claim if succeeds and options.season is none {
@@ -328,22 +274,20 @@ fn run(options: Options) {
 
   claim before read_files(given) { given == options }
 
-  // That night's near misses and large parties have had their warnings.
+  // That night's scores have had their warnings, and so has the lineup that's printed.
   claim if succeeds {
     any read_files(_) returned (night, sheet) {
-      (any warn_of_large_parties(asked) returned _ { asked == night })
-        and any warn_of_near_misses(asked, given) returned _ {
-          asked == night and identical(given, sheet)
-        }
+      any warnings.about_scores(asked, past) returned found {
+        asked == night and identical(past, sheet) and warnings.give(found) returned _
+      }
     }
   }
 
-  // The lineup that's printed has had its own warnings.
   claim if succeeds {
     any report.text(shown) returned sides {
-      io.printed() == sides.bytes
-        and (any warn_of_placeless(told) returned _ { told == shown })
-        and any warn_of_lowering(told) returned _ { told == shown }
+      io.printed() == sides.bytes and any warnings.about_lineup(told) returned found {
+        told == shown and warnings.give(found) returned _
+      }
     }
   }
 
@@ -368,12 +312,7 @@ fn run(options: Options) {
   claim never uses files except [files.read, save_night]
 
   (night, past) = read_files(options)
-  for name in scores.never_scored(night, past.rows) {
-    Log.line("fair-sides: no past scores for {name}, so those ratings are a guess")
-  }
-
-  warn_of_near_misses(night, past)
-  warn_of_blank_rows(past)
+  warnings.give(warnings.about_scores(night, past))
   picked = match options.season {
     some(file) => pick_in_season(file, options.save, night, past.rows) catch season.Problem(e) {
       fail Failure.bad_input("{file}: {e}")
@@ -382,9 +321,7 @@ fn run(options: Options) {
   }
 
   sides = report.text(picked)
-  warn_of_large_parties(night)  // They only sit out if there's a lineup.
-  warn_of_placeless(picked)
-  warn_of_lowering(picked)
+  warnings.give(warnings.about_lineup(picked))
   io.with_stdout(add => add(sides)) catch e { fail Failure.broke("the output is incomplete: {e}") }
 }
 

@@ -1,6 +1,6 @@
 // Reads past scores, which are a CSV file with a row for each friend in each game.
 import csv
-import ./names { are_alike, is_blank, near_misses, spelled_out }
+import ./names { are_alike, is_blank, near_misses }
 import ./night { Friend, Night, Role, RoleId, max_side_size }
 
 // A game's own units, where more is better.
@@ -77,19 +77,6 @@ pub type Column = name | role
 
 // Games that don't count for tonight's spelling of a name or a role, though theirs is alike it.
 pub data Uncounted { column: Column, written: Text, line: Size, meant: List<Text> }
-
-pub Uncounted is Shown {
-  fn text(self) -> LogLine {
-    var words: LogLine =
-      "the scores have the {@column} {spelled_out(@written)}, first on line {@line}"
-    for at, name in @meant {
-      words.add(if at == 0 { ", and those games aren't counted for " } else { " or " })
-      words.add(spelled_out(name))
-    }
-
-    words
-  }
-}
 
 spec fn lists(found: [Uncounted], column: Column, written: Text, meant: Text) -> Bool {
   any each in found {
