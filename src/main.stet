@@ -246,6 +246,7 @@ fn pick_in_season(file: cli.File, save: Mention?, night: Night, past: [Score]) -
   loop {
     kept = read_season(file, night, may_be_missing: save is not none)
     name = save else return pick_sides(season.apply(kept.nights, night), past)
+    season.check_name(kept.nights, name)
     picked = pick_sides(season.apply(season.before(kept.nights, name), night), past)
     if save_night(file, kept, Record.of(name, picked.night, picked.places)) { return picked }
   }

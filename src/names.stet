@@ -16,9 +16,10 @@ pub fn trim(name: Str) -> Str {
   unicode.trim_where(name, c => c.is_space() or c is '\u{1c}'..='\u{1f}')
 }
 
-// Two different spellings are alike if they differ only in case, in how an accent was typed or in
-// characters that can't be seen, or if the report could print them the same. This isn't transitive:
-// "Ann\t" is alike both "Ann" and "Ann\u{fffd}", which is how it's printed, but those two aren't.
+// Two different spellings are alike if they differ only in case, in how an accent was typed, in
+// spaces at either end or in characters that can't be seen, or if the report could print them the
+// same. This isn't transitive: "Ann\t" is alike both "Ann" and "Ann\u{fffd}", which is how it's
+// printed, but those two aren't.
 pub fn are_alike(a: Str, b: Str) -> Bool { Spelling(a).is_alike(Spelling(b)) }
 
 // A spelling, the position where it's first written, and the known names that it's alike.

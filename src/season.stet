@@ -152,26 +152,29 @@ spec fn can_save_as(nights: [Record], name: Str) -> Bool {
   }
 }
 
+// Refuses an earlier night's name, and a new one that's alike any night's.
+pub fn check_name(nights: [Record], name: Str) {
+  claim succeeds == can_save_as(nights, name)
+
+  if nights.find_where(record => record.night == name) is some(at) {
+    if at < nights.size - 1 { fail Problem.not_the_last(name) }
+    return
+  }
+
+  alike = nights.filter(record => are_alike(name, record.night))
+  if not alike.is_empty() {
+    fail Problem.night_alike(name, alike.map(record => record.night))
+  }
+}
+
 // The nights that come before one of this name: all of them, unless it's the last, which is redone.
 pub fn before(nights: [Record], name: Str) -> List<Record> {
-  claim succeeds == can_save_as(nights, name)
-  claim if succeeds {
-    result == nights[..nights.size - Int(nights.last()?.night == name)]
-      and every record in result { record.night != name }
+  claim result == nights[..nights.size - Int(nights.last()?.night == name)]
+  claim if can_save_as(nights, name) {
+    every record in result { record.night != name }
   }
 
-  at = nights.find_where(record => record.night == name) else {
-    // Names that differ only in spaces at either end are alike too.
-    alike = nights.filter(record => are_alike(name, record.night))
-    if not alike.is_empty() {
-      fail Problem.night_alike(name, alike.map(record => record.night))
-    }
-
-    return copy nights
-  }
-
-  if at < nights.size - 1 { fail Problem.not_the_last(name) }
-  copy nights[..at]
+  if nights.last()?.night == name { copy nights[..nights.size - 1] } else { copy nights }
 }
 
 // Adds a night to the season, in place of the last one if that has the same name.
@@ -191,13 +194,15 @@ pub fn with_night(nights: [Record], tonight: Record) -> List<Record> {
     every record in nights { not are_alike(tonight.night, record.night) }
   }
 
+  check_name(nights, tonight.night)
   before(nights, tonight.night) + [tonight]
 }
 
 // Redoing a night picks from the same nights as the first time, so it picks the same lineup.
 pub proof fn redoing_starts_afresh(nights: [Record], tonight: Record) {
   claim if with_night(nights, tonight) returns saved {
-    before(saved, tonight.night) returns again and again == before(nights, tonight.night)
+    check_name(saved, tonight.night) returns _
+      and before(saved, tonight.night) == before(nights, tonight.night)
   }
 }
 
