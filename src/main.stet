@@ -3,12 +3,12 @@
 // Splits tonight's friends into two evenly matched sides, and prints them beside the old draft's
 // gap.
 import cli
-import file_changes { Snapshot }
 import glue
 import io
 import json
 import scan
 import system
+import ./failure { Failure }
 import ./legacy { OldScript }
 import ./names { Mention }
 import ./night { CloseEnough, Night }
@@ -16,6 +16,7 @@ import ./outcome { Outcome }
 import ./report
 import ./scores { Score, Sheet }
 import ./season { Record, follows }
+import ./season_file { Kept }
 import ./tonight
 import ./warnings
 
@@ -34,11 +35,6 @@ Options is cli.Cli {
   save as "--save NAME",
   close_enough as "--close-enough N"
 }
-
-// The ways that a run can fail. Each one holds the message for the user.
-type Failure = no_lineup(Text) | bad_input(Text) | broke(Text)
-
-fn unsaved(error: io.Error) -> Failure { :broke("the night couldn't be saved: {error}") }
 
 fn read_text(file: cli.File) -> Text {
   io.read_text(file.path()) catch e { fail Failure.bad_input("{e}") }
@@ -92,83 +88,6 @@ fn read_files(options: Options) -> (Night, Sheet) {
   (scores.apply(past.rows, night), past)
 }
 
-// The season's file as it was read, and the nights in it.
-data Kept { snapshot: Snapshot, nights: List<Record> }
-
-fn read_season(file: cli.File, night: Night, may_be_missing: Bool) -> Kept {
-  claim if succeeds {
-    (any file_changes.snapshot(path, _) returned seen {
-      path == file.path() and seen == result.snapshot
-    })
-      and match result.snapshot.bytes {
-        some(source) =>
-          season.read(source, night.friends) returns nights and nights == result.nights
-        none => may_be_missing and result.nights.is_empty()
-      }
-  }
-
-  snapshot = file_changes.snapshot(file.path()) catch e {
-    // A path that leads through a file is missing too, and nothing can be saved there.
-    fail if may_be_missing and e.reason is :not_folder {
-      unsaved(e)
-    } else {
-      Failure.bad_input("{e}")
-    }
-  }
-
-  source = snapshot.bytes else {
-    if not may_be_missing { fail Failure.bad_input("{io.error(file.path(), :missing)}") }
-    return Kept { snapshot, nights: [] }
-  }
-
-  nights = season.read(source, night.friends) catch e {
-    fail Failure.bad_input(match e {
-      // An error's own text leaves out the name of an unknown field.
-      json.Error(error) if error.offset is some(at) and not error.path.is_empty() => {
-        line = 1 + source.first_items(at).count(byte => byte == '\n')
-        "{file}:{line}: {error.path}: {error.reason}"
-      }
-      else => "{file}: {e}"
-    })
-  }
-
-  Kept { snapshot, nights }
-}
-
-// Returns false, and saves nothing, if the file has changed since it was read.
-fn save_night(file: cli.File, kept: Kept, record: Record) -> Bool {
-  claim before Snapshot.replace_if_unchanged(snapshot, path, contents, _) {
-    (snapshot == kept.snapshot or snapshot.bytes is some(held) and held == contents)
-      and path == file.path()
-      and season.with_night(kept.nights, record) returns nights
-      and contents == season.text(nights).bytes
-  }
-
-  claim if succeeds and result { Snapshot.replace_if_unchanged returned _ }
-
-  text = season.text(season.with_night(kept.nights, record))
-  kept.snapshot.replace_if_unchanged(file.path(), text) catch e {
-    if e.reason is :changed { return false }
-    if e.reason is not :other { fail unsaved(e) }
-    finish_saving(file, kept, text, e)
-  }
-
-  warnings.give(warnings.about_written_file(file, kept.snapshot))
-  warnings.give(warnings.about_saved_night(record.night, kept.nights))
-  true
-}
-
-// A failing disk can stop a save after the file has been replaced. Putting the old file back could
-// lose a night that another run has just saved, so this saves the new one again, to make it last.
-fn finish_saving(file: cli.File, kept: Kept, text: Str, error: io.Error) {
-  now = file_changes.snapshot(file.path()) catch _ { fail unsaved(error) }
-  if not (now.bytes is some(held) and held == text.bytes) { fail unsaved(error) }
-  now.replace_if_unchanged(file.path(), text) catch e {
-    warnings.give(warnings.about_written_file(file, kept.snapshot))
-    fail Failure.broke("the night was written, but may not last, so please redo it: {e}")
-  }
-}
-
 fn pick_sides(night: Night, past: [Score]) -> Outcome {
   // The old script rates and drafts for this same night, and the search gets its answers unchanged.
   claim if succeeds {
@@ -211,9 +130,9 @@ spec fn is_after(asked: Night, night: Night, kept: Kept, save: Mention?) -> Bool
 
 fn pick_in_season(file: cli.File, save: Mention?, night: Night, past: [Score]) -> Outcome {
   // Only a lineup that was just picked is saved, and only to the season that it was picked after.
-  claim before save_night(saved_to, kept, record) {
+  claim before season_file.save(saved_to, kept, record) {
     saved_to == file
-      and (last read_season(_, _, _) returned latest and latest == kept)
+      and (last season_file.read(_, _, _) returned latest and latest == kept)
       and (last pick_sides(_, _) returned picked
         and is_after(picked.night, night, kept, save)
         and save is some(name)
@@ -221,14 +140,14 @@ fn pick_in_season(file: cli.File, save: Mention?, night: Night, past: [Score]) -
   }
 
   claim if succeeds and save is not none {
-    last save_night(_, _, _) returned true
+    last season_file.save(_, _, _) returned true
       and last pick_sides(_, _) returned picked
       and picked == result
   }
 
   claim if succeeds {
     any pick_sides(asked, _) returned picked {
-      picked == result and any read_season(source, _, _) returned kept {
+      picked == result and any season_file.read(source, _, _) returned kept {
         source == file and is_after(asked, night, kept, save)
       }
     }
@@ -236,7 +155,7 @@ fn pick_in_season(file: cli.File, save: Mention?, night: Night, past: [Score]) -
 
   claim if fails Failure.no_lineup(_) {
     any outcome.decide(asked, _, _) failed _ {
-      any read_season(_, _, _) returned kept { is_after(asked, night, kept, save) }
+      any season_file.read(_, _, _) returned kept { is_after(asked, night, kept, save) }
     }
   }
 
@@ -244,11 +163,11 @@ fn pick_in_season(file: cli.File, save: Mention?, night: Night, past: [Score]) -
 
   // If another run saves meanwhile, its night comes before this one, so this starts again.
   loop {
-    kept = read_season(file, night, may_be_missing: save is not none)
+    kept = season_file.read(file, night, may_be_missing: save is not none)
     name = save else return pick_sides(season.apply(kept.nights, night), past)
-    season.check_name(kept.nights, name)
+    season_file.check_name(file, kept, name)
     picked = pick_sides(season.apply(season.before(kept.nights, name), night), past)
-    if save_night(file, kept, Record.of(name, picked.night, picked.places)) { return picked }
+    if season_file.save(file, kept, Record.of(name, picked.night, picked.places)) { return picked }
   }
 }
 
@@ -299,25 +218,23 @@ fn run(options: Options) {
         if options.season is none {
           asked == night
         } else {
-          any read_season(_, _, _) returned kept { is_after(asked, night, kept, options.save) }
+          any season_file.read(_, _, _) returned kept { is_after(asked, night, kept, options.save) }
         }
       }
     }
   }
 
   // With --save, no lineup is printed until it's saved.
-  claim if options.save is not none and io.printed() != "".bytes { save_night returned true }
+  claim if options.save is not none and io.printed() != "".bytes { season_file.save returned true }
 
   // Without --save, no file is changed.
-  claim if options.save is none { save_night never called }
-  claim never uses files except [files.read, save_night]
+  claim if options.save is none { season_file.save never called }
+  claim never uses files except [files.read, season_file.save]
 
   (night, past) = read_files(options)
   warnings.give(warnings.about_scores(night, past))
   picked = match options.season {
-    some(file) => pick_in_season(file, options.save, night, past.rows) catch season.Problem(e) {
-      fail Failure.bad_input("{file}: {e}")
-    }
+    some(file) => pick_in_season(file, options.save, night, past.rows)
     none => pick_sides(night, past.rows)
   }
 
