@@ -1,5 +1,7 @@
 // The rules of a lineup. A lineup is a list with one Place for each friend, in the Night's order,
 // so nobody can be in two places.
+part proofs/lineup
+
 import ./night { FriendId, Night, RoleId, Side }
 
 pub type Place = plays(Side, RoleId) | sits_out

@@ -13,9 +13,9 @@ import ./casting {
 import ./fairness { Rank, add_benched_streaks, benched_streaks, favorites, is_as_fair }
 import ./lineup {
   Place, every_role_is_covered, is_legal, nobody_is_miscast, parties_stay_together, starts_with_red,
+  the_rest_sit_out,
 }
 import ./night { Night, RoleId, Side, max_friends, opposite }
-import ./shape { legal_lineup_fills_room }
 import ./team { Team }
 import ./totals { Meeting, Replies, Total, excess }
 
@@ -33,7 +33,7 @@ pub fn fairest_lineup(night: Night, ratings: Ratings, leeway: Total) -> List<Pla
   prove every rival: List<Place> {
     if is_legal(night, rival) { night.spare_friends() >= 0 }
   } by {
-    legal_lineup_fills_room(night, rival)
+    the_rest_sit_out(night, rival)
   }
 
   if night.spare_friends() < 0 { return none }

@@ -1,11 +1,9 @@
 // Tonight's lineup beside the old draft, or the reason that there's no lineup.
-part proofs/outcome
-
 import ./balance { Cost, Ratings, gap, is_rematch, rates_everyone, repeats }
 import ./fairness { benched_streaks, favorites, is_as_fair }
-import ./lineup { Fault, Place, find_fault, has_known_roles, is_legal }
+import ./lineup { Fault, Place, find_fault, has_known_roles, is_legal, side_is_full }
 import ./matchup
-import ./night { CloseEnough, FriendId, Night, RoleId, Side }
+import ./night { CloseEnough, FriendId, Night }
 import ./parties { Party }
 import ./search
 
@@ -33,7 +31,7 @@ pub proof fn large_parties_sit_out(night: Night, places: [Place], id: FriendId) 
   require is_legal(night, places), id < night.friends.size
   claim if night.is_too_large(night.friends[id].party) { places[id] == :sits_out }
 
-  if places[id] is :plays(side, _) { side_is_full(night, places, side, night.roles.size) }
+  if places[id] is :plays(side, _) { side_is_full(night, places, side) }
 }
 
 pub type NoLineup =

@@ -3,10 +3,9 @@ part proofs/placeless
 
 import ./balance { Ratings }
 import ./casting { Casting, Goal, Teams, favorites_of, is_side, is_team_of, lists_cast, total_of }
-import ./lineup { Place, is_legal, parties_stay_together }
+import ./lineup { Place, is_legal, parties_stay_together, the_rest_sit_out }
 import ./matchup { casts_cover_roles, is_cast_of, is_whole, lineup_of, parts_nobody, role_on }
 import ./night { FriendId, Night, RoleId, max_side_size }
-import ./shape { legal_lineup_fills_room }
 import ./team { Team }
 
 spec fn lets_play(night: Night, places: [Place], id: Int) -> Bool {
@@ -29,7 +28,7 @@ pub fn find(night: Night, picked: List<Place>) -> List<FriendId> {
   claim every id in result { id < night.friends.size }
   claim every at in 1..result.size { result[at - 1] < result[at] }
 
-  proof legal_lineup_fills_room(night, picked)
+  proof the_rest_sit_out(night, picked)
   prove every id in 0..night.friends.size {
     picked[id] == :sits_out or lets_play(night, picked, id)
   }

@@ -3,7 +3,10 @@
 part proofs/shape, proofs/joining
 
 import ./balance { both_nights, old_teammates, are_teammates_again, is_rematch, repeats }
-import ./lineup { Place, every_role_is_covered, is_legal, nobody_is_miscast, parties_stay_together }
+import ./lineup {
+  Place, every_role_is_covered, is_legal, nobody_is_miscast, parties_stay_together,
+  the_rest_sit_out,
+}
 import ./night { FriendId, Night, RoleId, Side, max_friends, max_side_size, opposite }
 
 // A slot is a Place as a number: red's roles, then blue's, and then the bench.

@@ -253,35 +253,6 @@ proof fn slot_is_a_place(places: [Place], place: Place) {
     == places.count(each => each == place)
 }
 
-spec fn in_first_roles(places: [Place], role_count: Int) -> Int {
-  places.count(place => place is :plays(_, role) and role < role_count)
-}
-
-proof fn first_roles_are_full(night: Night, places: [Place], role_count: Int) {
-  require is_legal(night, places), 0 <= role_count <= night.roles.size
-  decreases role_count
-  claim in_first_roles(places, role_count) == 2 * night.roles[..role_count].sum(role => role.seats)
-
-  if role_count > 0 {
-    first_roles_are_full(night, places, role_count - 1)
-    one_more_role(places, role_count - 1)
-  }
-}
-
-proof fn one_more_role(places: [Place], role: RoleId) {
-  claim in_first_roles(places, role + 1)
-    == in_first_roles(places, role)
-      + places.count(place => place == :plays(:red, role))
-      + places.count(place => place == :plays(:blue, role))
-}
-
-proof fn the_rest_sit_out(night: Night, places: [Place]) {
-  require is_legal(night, places)
-  claim places.count(place => place == :sits_out) == night.spare_friends()
-
-  first_roles_are_full(night, places, night.roles.size)
-}
-
 pub proof fn legal_lineup_fills_room(night: Night, places: [Place]) {
   require is_legal(night, places)
   claim Room.of(night) is some(room) and room.is_filled_by(places)
