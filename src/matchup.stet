@@ -7,15 +7,11 @@ part proofs/matchup
 import ./balance {
   Ratings, count_repeats, gap, is_rematch, old_teammates, rates_everyone, repeats, total,
 }
-import ./casting {
-  Cast, Casting, Goal, Teams, favorites_of, is_side, is_team_of, lists_cast, total_of,
-}
+import ./casting { Casting, Goal, Teams, favorites_of, is_side, is_team_of, lists_cast, total_of }
 import ./fairness { Rank, add_benched_streaks, benched_streaks, favorites, is_as_fair }
-import ./lineup {
-  Place, every_role_is_covered, is_legal, nobody_is_miscast, parties_stay_together, starts_with_red,
-  the_rest_sit_out,
-}
+import ./lineup { Place, is_legal, parties_stay_together, starts_with_red, the_rest_sit_out }
 import ./night { Night, RoleId, Side, max_friends, opposite }
+import ./pairing { casts_cover_roles, is_cast_of, is_whole, lineup_of, role_on, whole_teams }
 import ./team { Team }
 import ./totals { Meeting, Replies, Total, excess }
 
@@ -61,7 +57,7 @@ fn best_matchup(night: Night, leeway: Total, teams: Teams) -> Matchup? {
   claim if result is some(best) { best.is_from(night, leeway, teams) }
   claim beats_all(result, night, leeway, teams)
 
-  whole = teams.keys().filter(team => parts_nobody(night, team))
+  whole = whole_teams(night, teams)
   var best: Matchup? = none
   for done, red in whole {
     invariant every first in whole[..done] {
@@ -116,18 +112,6 @@ fn best_against(
   best
 }
 
-pub fn parts_nobody(night: Night, team: Team) -> Bool {
-  claim result == is_whole(night, team)
-
-  for a, first in night.friends {
-    for b, second in night.friends {
-      if first.party == second.party and team.has(a) != team.has(b) { return false }
-    }
-  }
-
-  true
-}
-
 // Once the sides are even, most teams lose on turns alone, whatever their totals.
 fn loses_on_turns(rank: Rank, night: Night, red: Team, blue: Team) -> Bool {
   rank.excess == 0
@@ -170,12 +154,4 @@ fn sides_of(night: Night, red: Team, blue: Team) -> List<Place> {
 // The first wins a tie.
 fn better(first: Matchup?, second: Matchup) -> Matchup {
   if first is some(kept) and kept.rank <= second.rank { kept } else { second }
-}
-
-pub fn lineup_of(red: Cast, blue: Cast) -> List<Place> {
-  List.filled_by(red.size, id => match (red[id], blue[id]) {
-    (some(role), _) => :plays(:red, role)
-    (none, some(role)) => :plays(:blue, role)
-    (none, none) => :sits_out
-  })
 }

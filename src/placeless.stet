@@ -4,8 +4,8 @@ part proofs/placeless
 import ./balance { Ratings }
 import ./casting { Casting, Goal, Teams, favorites_of, is_side, is_team_of, lists_cast, total_of }
 import ./lineup { Place, is_legal, parties_stay_together, the_rest_sit_out }
-import ./matchup { casts_cover_roles, is_cast_of, is_whole, lineup_of, parts_nobody, role_on }
 import ./night { FriendId, Night, RoleId, max_side_size }
+import ./pairing { casts_cover_roles, is_whole, lineup_of, role_on, whole_teams }
 import ./team { Team }
 
 spec fn lets_play(night: Night, places: [Place], id: Int) -> Bool {
@@ -36,7 +36,7 @@ pub fn find(night: Night, picked: List<Place>) -> List<FriendId> {
   if not picked.has(:sits_out) { return [] }
 
   casting = list_unrated(night)
-  whole = whole_teams(night, casting.teams)
+  whole = whole_teams(night, casting.teams).filter(team => goal_for(team).is_in(casting.teams))
   prove has_every_team(night, whole) by { teams_are_listed(night, casting.teams, whole) }
 
   var found = List<FriendId>()
@@ -67,15 +67,6 @@ fn list_unrated(night: Night) -> Casting {
 }
 
 fn goal_for(team: Team) -> Goal { Goal { team, total: 0, favorites: 0 } }
-
-// The teams that can fill a side without parting anyone.
-fn whole_teams(night: Night, teams: Teams) -> List<Team> {
-  claim every team: Team {
-    result.has(team) == (goal_for(team).is_in(teams) and is_whole(night, team))
-  }
-
-  teams.keys().filter(team => goal_for(team).is_in(teams) and parts_nobody(night, team))
-}
 
 // Returns a legal lineup in which this friend plays, if there is one.
 fn lineup_with(night: Night, casting: Casting, whole: [Team], id: FriendId) -> List<Place>? {

@@ -3,27 +3,11 @@ part of matchup
 
 spec fn side_at(places: [Place], id: Int) -> Side? { places.get(id)?.side() }
 
-pub spec fn role_on(place: Place, side: Side) -> RoleId? {
-  if place is :plays(own_side, role) and own_side == side { role } else { none }
-}
-
-pub spec fn is_cast_of(cast: [RoleId?], places: [Place], side: Side) -> Bool {
-  cast.size == places.size and every id, place in places { cast[id] == role_on(place, side) }
-}
-
 // The first team has this color in the lineup, and the second has the other.
 spec fn has_teams(places: [Place], first: Team, second: Team, color: Side) -> Bool {
   every id in 0..max_friends {
     first.has(id) == (side_at(places, id) == color)
       and second.has(id) == (side_at(places, id) == opposite(color))
-  }
-}
-
-pub spec fn is_whole(night: Night, team: Team) -> Bool {
-  every a, first in night.friends {
-    every b, second in night.friends {
-      if first.party == second.party { team.has(a) == team.has(b) }
-    }
   }
 }
 
@@ -131,18 +115,6 @@ proof fn casts_add_up(
 
   prove total(ratings, places, :red) == total_of(ratings, red)
   prove total(ratings, places, :blue) == total_of(ratings, blue)
-}
-
-pub proof fn casts_cover_roles(night: Night, places: [Place], red: [RoleId?], blue: [RoleId?]) {
-  require places.size == night.friends.size
-  require is_cast_of(red, places, :red), is_cast_of(blue, places, :blue)
-  claim (is_side(night, red) and is_side(night, blue))
-    == (nobody_is_miscast(night, places) and every_role_is_covered(night, places))
-
-  prove every id in 0..night.roles.size {
-    red.count(each => each == id) == places.count(place => place == :plays(:red, id))
-      and blue.count(each => each == id) == places.count(place => place == :plays(:blue, id))
-  }
 }
 
 // The lineup that's made from a matchup keeps every rule, and is as good as the matchup's rank
