@@ -6,7 +6,7 @@ import ./balance { Rating, Ratings, rates_everyone }
 import ./fairness { is_favorite, likes }
 import ./night { FriendId, Night, RoleId, max_friends, max_side_size }
 import ./team { Team }
-import ./totals { Totals }
+import ./totals { Totals, max_total }
 
 pub type Teams = Map<Team, Totals>
 
@@ -29,6 +29,7 @@ pub type Casting {
   seats: ProofOnly<List<RoleId>>,
 }
   claim @friend_count == @night.friends.size and @steps.size == @seats.size <= max_side_size
+  claim all_have_totals(@teams)
   claim are_seats(@night, @seats) and is_start(list_before(@steps, @teams, 0))
   claim every at, step in @steps {
     step.role == @seats[at] and are_offers(step.offers, @night, @ratings, step.role)
@@ -61,6 +62,7 @@ pub fn Casting.list(night: Night, ratings: Ratings) -> Casting {
     }
 
     invariant steps.size == at and is_start(list_before(steps, teams, 0)) and all_within(teams, at)
+    invariant all_have_totals(teams)
 
     offers = offers_for(night, ratings, role)
     next = with_seat(teams, offers)
@@ -118,6 +120,7 @@ fn with_seat(teams: Teams, offers: [Offer]) -> Teams {
   proved require all_within(teams, max_side_size - 1)
   claim never panics
   claim has_all_joined(teams, offers, result) and all_have_sources(teams, offers, result)
+  claim if all_have_totals(teams) { all_have_totals(result) }
   claim every players in 0..max_side_size {
     if all_within(teams, players) { all_within(result, players + 1) }
   }

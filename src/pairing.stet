@@ -37,6 +37,8 @@ fn parts_nobody(night: Night, team: Team) -> Bool {
 }
 
 pub fn lineup_of(red: Cast, blue: Cast) -> List<Place> {
+  proved require red.size == blue.size
+
   List.filled_by(red.size, id => match (red[id], blue[id]) {
     (some(role), _) => :plays(:red, role)
     (none, some(role)) => :plays(:blue, role)

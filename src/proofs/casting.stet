@@ -83,6 +83,13 @@ spec fn all_within(teams: Teams, players: Int) -> Bool {
   every _, totals in teams { totals.is_within(players) }
 }
 
+// No team is listed unless there's some way to seat it.
+spec fn all_have_totals(teams: Teams) -> Bool {
+  every _, totals in teams {
+    any total in 0..max_total + 1 { totals.reaches(total, 0) }
+  }
+}
+
 // The later list has this team with the offer taken up, and all that its totals then come to.
 spec fn has_joined(later: Teams, team: Team, totals: Totals, offer: Offer) -> Bool {
   later.get(team.plus(offer.id)) is some(larger) and every total: Int, favorites: Int {

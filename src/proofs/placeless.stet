@@ -1,10 +1,10 @@
-// Why both teams of every legal lineup are among those that are tried.
+// Why a friend can play just if they're on a listed team that can meet another.
 part of placeless
 
 spec fn lists_every_side(night: Night, teams: Teams) -> Bool {
   every cast: List<RoleId?> {
     if is_side(night, cast) {
-      any team, totals in teams { is_team_of(team, cast) and totals.reaches(0, 0) }
+      any team, _ in teams { is_team_of(team, cast) }
     }
   }
 }
@@ -15,28 +15,52 @@ spec fn can_meet(teams: [Team], id: FriendId) -> Bool {
   }
 }
 
-// Whoever plays in a legal lineup is on one of these teams, which can meet another.
-spec fn has_every_team(night: Night, whole: [Team]) -> Bool {
-  every places: List<Place>, id: FriendId {
-    if lets_play(night, places, id) { can_meet(whole, id) }
-  }
-}
-
 spec fn are_whole_teams(night: Night, teams: Teams, whole: [Team]) -> Bool {
-  every team, totals in teams {
-    if totals.reaches(0, 0) and is_whole(night, team) { whole.has(team) }
+  every team: Team {
+    whole.has(team) == (teams.has(team) and is_whole(night, team))
   }
 }
 
-proof fn teams_are_listed(night: Night, teams: Teams, whole: [Team]) {
-  require lists_every_side(night, teams), are_whole_teams(night, teams, whole)
-  claim has_every_team(night, whole)
+proof fn meeting_is_playing(night: Night, casting: Casting, whole: [Team], id: FriendId) {
+  require casting.night == night, lists_every_side(night, casting.teams)
+  require are_whole_teams(night, casting.teams, whole)
+  claim can_meet(whole, id) == can_play(night, id)
 
-  prove every places: List<Place>, id: FriendId {
+  prove every places: List<Place> {
     if lets_play(night, places, id) { can_meet(whole, id) }
   } by {
-    lineup_is_listed(night, teams, whole, places, id)
+    lineup_is_listed(night, casting.teams, whole, places, id)
   }
+
+  prove every own in whole {
+    every other in whole {
+      if own.has(id) and own.is_apart_from(other) { can_play(night, id) }
+    }
+  } by {
+    teams_make_lineup(night, casting, own, other, id)
+  }
+}
+
+// One of the totals that a listed team can have.
+spec fn goal_for(casting: Casting, team: Team) -> Goal {
+  require casting.teams.has(team)
+  claim result.team == team and result.favorites == 0 and result.is_in(casting.teams)
+
+  first = range_list(0, max_total + 1).find_where(total => casting.teams[team].reaches(total, 0))
+  Goal { team, total: first else 0, favorites: 0 }
+}
+
+// The lineup is only made here, to show that there is one.
+proof fn teams_make_lineup(night: Night, casting: Casting, red: Team, blue: Team, id: FriendId) {
+  require casting.night == night, casting.teams.has(red), casting.teams.has(blue)
+  require is_whole(night, red), is_whole(night, blue), red.is_apart_from(blue), red.has(id)
+  claim can_play(night, id)
+
+  (reds, blues) = (casting.cast(goal_for(casting, red)), casting.cast(goal_for(casting, blue)))
+  places = lineup_of(reds, blues)
+  casts_cover_roles(night, places, reds, blues)
+  prove parties_stay_together(night, places)
+  prove lets_play(night, places, id)
 }
 
 proof fn lineup_is_listed(
