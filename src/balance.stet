@@ -1,8 +1,7 @@
 // How good a lineup is. The rating gap counts first, and then how much it repeats last night.
 import ./lineup { Place, has_known_roles }
-import ./night { Night, Side, max_friends, opposite }
+import ./night { Night, Side, max_friends, max_rating, opposite }
 
-pub const max_rating = 100
 pub type Rating = Int where 0 <= it <= max_rating
 
 // A row for each friend, with their rating in each role.

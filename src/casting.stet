@@ -4,9 +4,9 @@ part proofs/casting
 
 import ./balance { Rating, Ratings, rates_everyone }
 import ./fairness { is_favorite, likes }
-import ./night { FriendId, Night, RoleId, max_friends, max_side_size }
+import ./night { FriendId, Night, RoleId, max_friends, max_side_size, max_total }
 import ./team { Team }
-import ./totals { Totals, max_total }
+import ./totals { Totals }
 
 pub type Teams = Map<Team, Totals>
 

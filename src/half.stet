@@ -2,10 +2,10 @@
 // so the list keeps each Shape once, with all the leads that it can have.
 part proofs/half, proofs/tracing
 
-import ./balance { Ratings, max_rating, rates_everyone, share }
+import ./balance { Ratings, rates_everyone, share }
 import ./leads { Lead, Leads }
 import ./lineup { Place, is_legal }
-import ./night { FriendId, Night, max_side_size }
+import ./night { FriendId, Night, max_rating, max_side_size }
 import ./shape {
   Room, Shape, Turn, empty_describes, has_unplaced, next_friend_fits, prefix_is_held,
 }

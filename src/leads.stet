@@ -1,14 +1,14 @@
 // A set of leads, where a lead is red's total rating less blue's. Millions of partial lineups share
 // a few hundred leads, so each lead is one bit, and a friend is added to 64 of them at once.
+import ./night { max_total }
 
-// Half of the group can't make a larger lead: eight friends on one side, with the top rating.
-pub const max_lead = 800
-pub type Lead = Int where -max_lead <= it <= max_lead
+// No lead is larger than a full side's total.
+pub type Lead = Int where -max_total <= it <= max_total
 
-const word_count = 2 * max_lead / 64 + 1
-const last_word_mask: u64 = (1 << (2 * max_lead % 64 + 1)) - 1
+const word_count = 2 * max_total / 64 + 1
+const last_word_mask: u64 = (1 << (2 * max_total % 64 + 1)) - 1
 
-// Bit n stands for the lead `n - max_lead`.
+// Bit n stands for the lead `n - max_total`.
 pub type Leads { words: [u64; word_count] = [0; word_count] }
   // The spare bits stay clear, or a later shift could bring one back as a lead.
   claim @words[word_count - 1] <= last_word_mask
@@ -24,13 +24,13 @@ pub fn Leads.level() -> Leads {
   claim every lead: Int { result.has(lead) == (lead == 0) }
 
   var leads = Leads {}
-  leads.words[max_lead / 64] = 1 << (max_lead % 64)
+  leads.words[max_total / 64] = 1 << (max_total % 64)
   leads
 }
 
 pub fn Leads.has(self, lead: Int) -> Bool {
-  if not (-max_lead <= lead <= max_lead) { return false }
-  bit = lead + max_lead
+  if not (-max_total <= lead <= max_total) { return false }
+  bit = lead + max_total
   (@words[bit / 64] >> (bit % 64)) & 1 == 1
 }
 
@@ -62,7 +62,7 @@ pub fn closest_pair(left: Leads, right: Leads) -> (Lead, Lead)? {
 
   // With the right's leads negated, the closest two are neighbors in one rising sweep.
   var best: (Lead, Lead)? = none, last_left: Lead? = none, last_right: Lead? = none
-  for lead in -max_lead..max_lead + 1 {
+  for lead in -max_total..max_total + 1 {
     invariant if last_left is some(a) { left.has(a) and a < lead }
     invariant if last_right is some(b) { right.has(b) and -b < lead }
     invariant every a: Lead {

@@ -6,7 +6,7 @@ fn set_of(members: [Lead]) -> Leads {
 
 test "a set has just the leads that were added" (members: List<Lead>) {
   leads = set_of(members)
-  for lead in -max_lead - 70..=max_lead + 70 {
+  for lead in -max_total - 70..=max_total + 70 {
     expect leads.has(lead) == members.any(member => member == lead)
   }
 }
@@ -18,7 +18,7 @@ test "shifting moves every lead, and keeps what was there" (
 ) {
   var leads = set_of(kept)
   leads.add_shifted(set_of(moved), change)
-  for lead in -max_lead..=max_lead {
+  for lead in -max_total..=max_total {
     expect leads.has(lead) == (kept.has(lead) or moved.any(each => each + change == lead))
   }
 }

@@ -11,7 +11,7 @@ import system
 import ./failure { Failure }
 import ./legacy { OldScript }
 import ./names { Mention }
-import ./night { CloseEnough, Night }
+import ./night { Leeway, Night }
 import ./outcome { Outcome }
 import ./report
 import ./scores { Score, Sheet }
@@ -22,11 +22,11 @@ import ./warnings
 
 // Splits friends into two evenly matched sides, with every role covered.
 data Options {
-  tonight: cli.File,           // a JSON file of the roles, the friends and their wishes
-  scores: cli.File,            // a CSV file of past games, with the columns name, role and score
-  season: cli.File?,           // a JSON file of past nights, for taking turns on the bench
-  save: Mention?,              // add tonight's lineup to the season, under this name
-  close_enough: CloseEnough?,  // count every rating gap up to N as equally even
+  tonight: cli.File,      // a JSON file of the roles, the friends and their wishes
+  scores: cli.File,       // a CSV file of past games, with the columns name, role and score
+  season: cli.File?,      // a JSON file of past nights, for taking turns on the bench
+  save: Mention?,         // add tonight's lineup to the season, under this name
+  close_enough: Leeway?,  // count every rating gap up to N as equally even
 } where save is none or season is not none, "--save needs --season"
 
 Options is cli.Cli {
@@ -40,7 +40,7 @@ fn read_text(file: cli.File) -> Text {
   io.read_text(file.path()) catch e { fail Failure.bad_input("{e}") }
 }
 
-fn read_night(file: cli.File, has_season: Bool, close_enough: CloseEnough?) -> Night {
+fn read_night(file: cli.File, has_season: Bool, close_enough: Leeway?) -> Night {
   claim if succeeds {
     any io.read_text(path, _) returned source {
       path == file.path()

@@ -10,13 +10,13 @@ import ./balance {
 import ./casting { Casting, Goal, Teams, favorites_of, is_side, is_team_of, lists_cast, total_of }
 import ./fairness { Rank, add_benched_streaks, benched_streaks, favorites, is_as_fair }
 import ./lineup { Place, is_legal, parties_stay_together, starts_with_red, the_rest_sit_out }
-import ./night { Night, RoleId, Side, max_friends, opposite }
+import ./night { Leeway, Night, RoleId, Side, max_friends, opposite }
 import ./pairing { casts_cover_roles, is_cast_of, is_whole, lineup_of, role_on, whole_teams }
 import ./team { Team }
 import ./totals { Meeting, Replies, Total, excess }
 
 // Returns none if no lineup keeps the rules.
-pub fn fairest_lineup(night: Night, ratings: Ratings, leeway: Total) -> List<Place>? {
+pub fn fairest_lineup(night: Night, ratings: Ratings, leeway: Leeway) -> List<Place>? {
   proved require rates_everyone(night, ratings)
   claim never panics
   claim if result is some(places) { is_legal(night, places) and starts_with_red(places) }
@@ -52,7 +52,7 @@ pub fn fairest_lineup(night: Night, ratings: Ratings, leeway: Total) -> List<Pla
 
 data Matchup { red: Goal, blue: Goal, rank: Rank }
 
-fn best_matchup(night: Night, leeway: Total, teams: Teams) -> Matchup? {
+fn best_matchup(night: Night, leeway: Leeway, teams: Teams) -> Matchup? {
   claim never panics
   claim if result is some(best) { best.is_from(night, leeway, teams) }
   claim beats_all(result, night, leeway, teams)
@@ -75,7 +75,7 @@ fn best_matchup(night: Night, leeway: Total, teams: Teams) -> Matchup? {
 // Returns the best that this red team can do against these, unless that's no better than `so_far`.
 fn best_against(
   night: Night,
-  leeway: Total,
+  leeway: Leeway,
   teams: Teams,
   red: Team,
   whole: [Team],
@@ -120,7 +120,7 @@ fn loses_on_turns(rank: Rank, night: Night, red: Team, blue: Team) -> Bool {
 }
 
 // The teams' rank if they repeated nothing of last night, which is slower to look into.
-fn rank_at_best(night: Night, leeway: Total, red: Team, blue: Team, meeting: Meeting) -> Rank {
+fn rank_at_best(night: Night, leeway: Leeway, red: Team, blue: Team, meeting: Meeting) -> Rank {
   Rank {
     excess: excess(meeting.gap(), leeway),
     is_rematch: false,
@@ -131,7 +131,7 @@ fn rank_at_best(night: Night, leeway: Total, red: Team, blue: Team, meeting: Mee
   }
 }
 
-fn matchup_of(night: Night, leeway: Total, red: Team, blue: Team, meeting: Meeting) -> Matchup {
+fn matchup_of(night: Night, leeway: Leeway, red: Team, blue: Team, meeting: Meeting) -> Matchup {
   sides = sides_of(night, red, blue)
   Matchup {
     red: Goal { team: red, total: meeting.red.total, favorites: meeting.red.favorites },

@@ -23,7 +23,7 @@ fn model_rank(night: Night, ratings: Ratings, leeway: Int, places: [Place]) -> M
   (if gap <= leeway { 0 } else { gap }, is_same_match, -streaks, -pleased, pairs, gap)
 }
 
-fn expect_fairest(night: Night, ratings: Ratings, leeway: Total) {
+fn expect_fairest(night: Night, ratings: Ratings, leeway: Leeway) {
   found = fairest_lineup(night, ratings, leeway)
   var places = List.filled(night.friends.size, Place.sits_out)
   var best: ModelRank? = none, is_listed = false
@@ -54,7 +54,7 @@ fn small_season_night(seed: u64) -> (Night, Ratings) {
   (night, ratings)
 }
 
-test "the fairest lineup agrees with trying every lineup" (seed: u64, leeway: Total) {
+test "the fairest lineup agrees with trying every lineup" (seed: u64, leeway: Leeway) {
   (night, ratings) = small_season_night(seed)
   expect_fairest(night, ratings, 0)
   expect_fairest(night, ratings, leeway)

@@ -2,6 +2,10 @@
 
 pub const max_friends = 16
 pub const max_side_size = max_friends / 2
+pub const max_rating = 100
+
+// The most that a side can be rated, and so the widest gap that there can be.
+pub const max_total = max_side_size * max_rating
 
 // Positions in a Night's lists. Each role has a seat, so there are no more roles than a side holds.
 pub type FriendId = Int where 0 <= it < max_friends
@@ -29,14 +33,14 @@ pub data Friend {
   streak: Size = 0,           // The nights that they've played since they last sat out.
 }
 
-// The widest gap that the friends count as even.
-pub type CloseEnough = Int where 0 <= it <= 800
+// The widest gap that counts as even.
+pub type Leeway = Int where 0 <= it <= max_total
 
 pub data Night {
   roles: List<Role>,
   friends: List<Friend>,
   has_season: Bool = false,
-  close_enough: CloseEnough? = none,
+  close_enough: Leeway? = none,
 } where roles.size <= max_side_size and friends.size <= max_friends
 
 // Whether turns on the bench and favorite roles count when lineups are compared.

@@ -3,7 +3,7 @@ import ./balance { Cost, Ratings, gap, is_rematch, rates_everyone, repeats }
 import ./fairness { benched_streaks, favorites, is_as_fair }
 import ./lineup { Fault, Place, find_fault, has_known_roles, is_legal, side_is_full }
 import ./matchup
-import ./night { CloseEnough, FriendId, Night }
+import ./night { Leeway, FriendId, Night }
 import ./parties { Party }
 import ./search
 
@@ -143,13 +143,13 @@ pub fn decide(night: Night, ratings: Ratings, old_places: [Place]) -> Outcome {
 
 // The widest gap that counts as even. Whatever is close enough, it can't be wider than a legal old
 // draft's.
-fn leeway(night: Night, old_gap: Int, old_fault: Fault?) -> CloseEnough {
+fn leeway(night: Night, old_gap: Int, old_fault: Fault?) -> Leeway {
   asked = night.close_enough else 0
   if old_fault is none { min(asked, old_gap) } else { asked }
 }
 
 // The gap that took the place of the one that they called close enough, if any did.
-pub fn Outcome.lowered_to(self) -> CloseEnough? {
+pub fn Outcome.lowered_to(self) -> Leeway? {
   claim (result is not none)
     == (@night.close_enough is some(asked)
       and is_legal(@night, @old_places)

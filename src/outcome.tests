@@ -67,7 +67,7 @@ test "parties that each fit on a side aren't called too large" {
 }
 
 // Last night's teams have a gap of 0, and the only others have gaps of 60 and 80.
-fn after_level_night(close_enough: CloseEnough) -> Night {
+fn after_level_night(close_enough: Leeway) -> Night {
   var night = Night { ..duos, close_enough }
   for id, edit friend in night.friends {
     friend.last_side = if id is 0 | 3 { :red } else { :blue }

@@ -4,11 +4,10 @@ part proofs/placeless
 import ./balance { Ratings }
 import ./casting { Casting, Goal, Teams, is_side, is_team_of }
 import ./lineup { Place, is_legal, parties_stay_together, the_rest_sit_out }
-import ./night { FriendId, Night, RoleId, max_side_size }
+import ./night { FriendId, Night, RoleId, max_side_size, max_total }
 import ./pairing { casts_cover_roles, is_whole, lineup_of, role_on, whole_teams }
 import ./parties
 import ./team { Team }
-import ./totals { max_total }
 
 spec fn lets_play(night: Night, places: [Place], id: Int) -> Bool {
   is_legal(night, places) and places.get(id) is some(:plays(_, _))

@@ -5,7 +5,7 @@ import json { Json }
 import ./lineup { Place, is_legal, every_role_is_covered, nobody_is_miscast, parties_stay_together }
 import ./names { Mention, Name, are_alike, near_misses, spelled_out }
 import ./night {
-  CloseEnough, Friend, FriendId, Night, Role, RoleId, Seats, Side, max_friends, max_side_size,
+  Leeway, Friend, FriendId, Night, Role, RoleId, Seats, Side, max_friends, max_side_size,
 }
 import ./parties { grants, keeps_whole }
 
@@ -152,7 +152,7 @@ spec fn File.keeps_together(self, places: [Place]) -> Bool {
 
 // A file that makes sense is accepted, and no wish is lost or made up: a lineup is legal for the
 // night exactly if the file allows it.
-pub fn read(source: [u8], has_season: Bool = false, close_enough: CloseEnough? = none) -> Night {
+pub fn read(source: [u8], has_season: Bool = false, close_enough: Leeway? = none) -> Night {
   claim if succeeds {
     result.has_season == has_season and result.close_enough == close_enough
   }
@@ -168,7 +168,7 @@ pub fn read(source: [u8], has_season: Bool = false, close_enough: CloseEnough? =
   night_of(json.decode_strict<File>(source), has_season, close_enough)
 }
 
-fn night_of(file: File, has_season: Bool, close_enough: CloseEnough?) -> Night {
+fn night_of(file: File, has_season: Bool, close_enough: Leeway?) -> Night {
   claim succeeds == file.is_valid(has_season)
   claim if succeeds { file.lists(result) and result.has_season == has_season }
   claim if succeeds { result.close_enough == close_enough }

@@ -1,9 +1,8 @@
 // The total ratings that one team can have, depending on who plays what. For each total, it keeps
 // just the most players who can have a favorite role.
-import ./balance { Rating, max_rating }
-import ./night { max_side_size }
+import ./balance { Rating }
+import ./night { Leeway, max_rating, max_side_size, max_total }
 
-pub const max_total = max_side_size * max_rating
 pub type Total = Int where 0 <= it <= max_total
 
 // A team's totals are usually close together, so loops only go from the lowest to the highest.
@@ -108,12 +107,12 @@ pub spec fn outdoes(
 }
 
 // How far a gap goes beyond those that count as even.
-pub fn excess(gap: Size, leeway: Total) -> Size { max(gap - leeway, 0) }
+pub fn excess(gap: Size, leeway: Leeway) -> Size { max(gap - leeway, 0) }
 
 // Ranks two totals by their excess, then the most favorites, then their gap. Less is better. It's
 // one number, which is much quicker to compare than three, and each weight exceeds all that follows
 // it.
-fn penalty(gap: Total, favorites: Int, leeway: Total) -> Int {
+fn penalty(gap: Total, favorites: Int, leeway: Leeway) -> Int {
   excess(gap, leeway) * excess_weight - favorites * favorite_weight + gap
 }
 
@@ -128,7 +127,7 @@ pub type Replies {
   to: ByTotal,
   // What it was worked out from, for the claims to name.
   pub readonly red: ProofOnly<Totals>,
-  pub readonly leeway: ProofOnly<Total>,
+  pub readonly leeway: ProofOnly<Leeway>,
 }
   claim are_from(@to, @red, @leeway)
   claim every own: Total, total: Total { has_weighed(@to, @red, @leeway, own, total) }
@@ -136,7 +135,7 @@ pub type Replies {
 type ByTotal = [Reply?; max_total + 1]
 
 // Each reply is one of red's entries, and has the right penalty.
-spec fn are_from(to: ByTotal, red: Totals, leeway: Total) -> Bool {
+spec fn are_from(to: ByTotal, red: Totals, leeway: Leeway) -> Bool {
   every total: Total {
     if to[total] is some(reply) {
       red.favorites_at(reply.entry.total) == Int(reply.entry.favorites)
@@ -147,12 +146,12 @@ spec fn are_from(to: ByTotal, red: Totals, leeway: Total) -> Bool {
 }
 
 // The reply to this total is at least as good as any entry that red has for its own.
-spec fn has_weighed(to: ByTotal, red: Totals, leeway: Total, own: Total, total: Total) -> Bool {
+spec fn has_weighed(to: ByTotal, red: Totals, leeway: Leeway, own: Total, total: Total) -> Bool {
   favorites = red.most[own] else return true
   to[total] is some(reply) and reply.penalty <= penalty((own - total).abs(), favorites, leeway)
 }
 
-pub fn Replies.of(red: Totals, leeway: Total) -> Replies {
+pub fn Replies.of(red: Totals, leeway: Leeway) -> Replies {
   claim result.red == red and result.leeway == leeway
 
   var to: ByTotal = [none; max_total + 1]
@@ -192,7 +191,7 @@ pub fn Replies.of(red: Totals, leeway: Total) -> Replies {
   Replies { to, red: proof_only(red), leeway: proof_only(leeway) }
 }
 
-fn offer(edit best: Reply?, entry: Entry, total: Total, leeway: Total) {
+fn offer(edit best: Reply?, entry: Entry, total: Total, leeway: Leeway) {
   reply = Reply { entry, penalty: penalty((entry.total - total).abs(), entry.favorites, leeway) }
   if best is some(kept) and kept.penalty <= reply.penalty { return }
   best = reply
