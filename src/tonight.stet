@@ -18,6 +18,9 @@ data File is Json {
 
 data Entry is Json { name: Name, refuses: List<Mention> = [], likes: List<Mention> = [] }
 
+// An entry's two lists of roles. A message uses these names as verbs.
+pub type Wish = refuses | likes
+
 // These may name friends who haven't come tonight.
 data LastNight is Json { red: List<Name>, blue: List<Name> }
 
@@ -26,8 +29,7 @@ pub type Problem =
   | side_too_large(Int)
   | too_many_friends(Int)
   | listed_twice(Text)
-  | unknown_role(friend: Text, role: Text)
-  | unknown_favorite(friend: Text, role: Text)
+  | unknown_role(friend: Text, Wish, role: Text)
   | refused_favorite(friend: Text, role: Text)
   | unknown_friend(Text)
   | on_both_sides(Text)
@@ -43,8 +45,7 @@ pub Problem is Shown {
       :side_too_large(size) => "the roles make sides of {size}, and the most is {max_side_size}"
       :too_many_friends(count) => "there are {count} friends, and the most is {max_friends}"
       :listed_twice(name) => "{name} is listed twice"
-      :unknown_role(friend, role) => "{friend} refuses {role}, which isn't one of the roles"
-      :unknown_favorite(friend, role) => "{friend} likes {role}, which isn't one of the roles"
+      :unknown_role(friend, wish, role) => "{friend} {wish} {role}, which isn't one of the roles"
       :refused_favorite(friend, role) => "{friend} both likes and refuses {role}"
       :unknown_friend(name) => "{name} is in \"together\", but isn't one of tonight's friends"
       :on_both_sides(name) => "{name} is on both of last night's sides"
@@ -106,7 +107,7 @@ spec fn File.lists(self, night: Night) -> Bool {
     })
     and (every id, entry in @friends {
       night.friends[id].name == entry.name
-        and entry.is_liking(night.friends[id].liked, night.roles)
+        and are_named(night.friends[id].liked, entry.likes, night.roles)
         and night.friends[id].streak == 0
         and (night.friends[id].last_side == :red) == @last_night.red.has(entry.name)
         and (night.friends[id].last_side == :blue) == @last_night.blue.has(entry.name)
@@ -190,8 +191,8 @@ fn night_of(file: File, has_season: Bool, close_enough: Leeway?) -> Night {
     if file.find_friend(entry.name) != id { fail Problem.listed_twice(entry.name) }
     friends.push(Friend {
       name: entry.name,
-      refused: entry.refused_roles(roles),
-      liked: entry.liked_roles(roles),
+      refused: entry.find_roles(:refuses, roles),
+      liked: entry.find_roles(:likes, roles),
       party: party_of[id],
       last_side: file.last_night.side_of(entry.name),
     })
@@ -243,34 +244,31 @@ fn File.pairs(self) -> List<(FriendId, FriendId)> {
   pairs
 }
 
-fn Entry.refused_roles(self, roles: [Role]) -> List<RoleId> {
+// Looks up one of the entry's lists, and stops at its first mistake.
+fn Entry.find_roles(self, wish: Wish, roles: [Role]) -> List<RoleId> {
   require roles.size <= max_side_size
-  claim succeeds == @refuses.all(name => roles.any(role => role.name == name))
-  claim if succeeds { @is_refusing(result, roles) }
+  claim succeeds == @listed(wish).all(name => {
+    roles.any(role => role.name == name) and not (wish == :likes and @refuses.has(name))
+  })
 
-  var refused = List<RoleId>()
-  for name in @refuses {
-    id = roles.find_where(role => role.name == name) else fail Problem.unknown_role(@name, name)
-    refused.push(id)
+  claim if succeeds { are_named(result, @listed(wish), roles) }
+
+  var found = List<RoleId>()
+  for name in @listed(wish) {
+    id = roles.find_where(role => role.name == name)
+      else fail Problem.unknown_role(@name, wish, name)
+    if wish == :likes and @refuses.has(name) { fail Problem.refused_favorite(@name, name) }
+    found.push(id)
   }
 
-  refused
+  found
 }
 
-fn Entry.liked_roles(self, roles: [Role]) -> List<RoleId> {
-  require roles.size <= max_side_size
-  claim succeeds
-    == @likes.all(name => roles.any(role => role.name == name) and not @refuses.has(name))
-  claim if succeeds { @is_liking(result, roles) }
-
-  var liked = List<RoleId>()
-  for name in @likes {
-    id = roles.find_where(role => role.name == name) else fail Problem.unknown_favorite(@name, name)
-    if @refuses.has(name) { fail Problem.refused_favorite(@name, name) }
-    liked.push(id)
+fn Entry.listed(self, wish: Wish) -> [Mention] {
+  match wish {
+    :refuses => @refuses
+    :likes => @likes
   }
-
-  liked
 }
 
 fn LastNight.names_anyone(self) -> Bool { not (@red.is_empty() and @blue.is_empty()) }

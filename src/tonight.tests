@@ -39,7 +39,7 @@ test "long lists of wishes are kept to their ends" {
 }
 
 test "a misspelled wish is refused, and not ignored" {
-  expect read_with(`["damage"]`, `["dmg"]`) fails Problem.unknown_role("Ann", "dmg")
+  expect read_with(`["damage"]`, `["dmg"]`) fails Problem.unknown_role("Ann", :refuses, "dmg")
   expect read_with(`["Bo", "Di"]`, `["Bo", "di"]`) fails Problem.unknown_friend("di")
   expect read_with("refuses", "refuse") fails json.Error { .. }
   expect read_with("together", "togther") fails json.Error { .. }
@@ -52,13 +52,21 @@ test "a friend may like any roles that they haven't refused" {
 }
 
 test "liking a role that's unknown, or that the same friend refuses, is an error" {
-  expect read_with(
-    `"refuses"`,
-    `"likes": ["tank", "Tank"], "refuses"`,
-  ) fails Problem.unknown_favorite("Ann", "Tank")
+  expect read_with(`"refuses"`, `"likes": ["tank", "Tank"], "refuses"`) fails Problem.unknown_role(
+    "Ann",
+    :likes,
+    "Tank",
+  )
   expect read_with(
     `"refuses"`,
     `"likes": ["tank", "damage"], "refuses"`,
+  ) fails Problem.refused_favorite("Ann", "damage")
+}
+
+test "the first mistake in a friend's likes is the one that's given" {
+  expect read_with(
+    `"refuses"`,
+    `"likes": ["damage", "Tank"], "refuses"`,
   ) fails Problem.refused_favorite("Ann", "damage")
 }
 

@@ -5,21 +5,16 @@ spec fn File.id_of(self, name: Str) -> Int {
   @friends.find_where(entry => entry.name == name) else -1
 }
 
-spec fn Entry.is_refusing(self, refused: [RoleId], roles: [Role]) -> Bool {
-  refused.size == @refuses.size
-    and every at, id in refused { id < roles.size and roles[id].name == @refuses[at] }
-}
-
-spec fn Entry.is_liking(self, liked: [RoleId], roles: [Role]) -> Bool {
-  liked.size == @likes.size
-    and every at, id in liked { id < roles.size and roles[id].name == @likes[at] }
+// These are the roles with these names, in the same order.
+spec fn are_named(ids: [RoleId], names: [Mention], roles: [Role]) -> Bool {
+  ids.size == names.size and every at, id in ids { id < roles.size and roles[id].name == names[at] }
 }
 
 spec fn File.describes(self, id: Int, friend: Friend, roles: [Role]) -> Bool {
   @friends.get(id) is some(entry)
     and friend.name == entry.name
     and @id_of(entry.name) == id
-    and entry.is_refusing(friend.refused, roles)
+    and are_named(friend.refused, entry.refuses, roles)
     and (friend.last_side == :red) == @last_night.red.has(entry.name)
     and (friend.last_side == :blue) == @last_night.blue.has(entry.name)
 }

@@ -37,9 +37,10 @@ test "an empty list of likes changes nothing" with scenarios {
   })
 }
 
-test "a favorite that's unknown or refused exits with 2, and says whose it is" with scenarios {
+test "an unknown role, or a favorite that's refused, exits with 2, and says whose" with scenarios {
   (wishes, message) = each(
     (`"likes": ["tnak"]`, "Ann likes tnak, which isn't one of the roles"),
+    (`"likes": ["tank"], "refuses": ["tnak"]`, "Ann refuses tnak, which isn't one of the roles"),
     (`"likes": ["tank"], "refuses": ["tank"]`, "Ann both likes and refuses tank"),
   )
   night = `{"roles": {"tank": 1}, "friends": [{"name": "Ann", WISHES}, {"name": "Bo"}]}`
