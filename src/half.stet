@@ -7,9 +7,9 @@ import ./leads { Lead, Leads }
 import ./lineup { Place, is_legal }
 import ./night { FriendId, Night, max_rating, max_side_size }
 import ./shape {
-  Room, Shape, Turn, empty_describes, has_unplaced, next_friend_fits, prefix_is_held,
+  Room, Shape, Turn, empty_describes, has_unplaced, is_willing, next_friend_fits,
+  next_shape_vouches, prefix_is_held,
 }
-import ./shape { is_willing, next_shape_vouches }
 
 pub type Partials = Map<Shape, Leads>
 

@@ -9,10 +9,10 @@ import ./half {
 import ./leads { Lead, Leads, closest_pair }
 import ./lineup { Place, is_legal }
 import ./night { FriendId, Night, max_side_size }
-import ./shape { Edge, Room, Shape, is_joined_rematch, joined_repeats }
 import ./shape {
-  are_halves, halves_are_held, halves_count_repeats, halves_meet, halves_spot_a_rematch,
-  joined_halves_are_legal, legal_lineup_fills_room,
+  Edge, Room, Shape, are_halves, halves_are_held, halves_count_repeats, halves_meet,
+  halves_spot_a_rematch, is_joined_rematch, joined_halves_are_legal, joined_repeats,
+  legal_lineup_fills_room,
 }
 
 // Returns none if no lineup keeps the rules.
