@@ -1,4 +1,4 @@
-// How good a lineup is. The rating gap counts first, and then how much it repeats last night.
+// Measures a lineup's rating gap, and how much it repeats last night.
 import ./lineup { Place, has_known_roles }
 import ./night { Night, Side, max_friends, max_rating, opposite }
 
@@ -11,6 +11,9 @@ pub spec fn rates_everyone(night: Night, ratings: Ratings) -> Bool {
   ratings.size == night.friends.size and every row in ratings { row.size == night.roles.size }
 }
 
+// Every report gives the gap and the repeats. A Cost only decides between lineups when there's no
+// season, likes or --close-enough, and otherwise fairness.Rank does.
+//
 // Less is better, and the fields are compared in this order. A side of one has no pairs to repeat,
 // so a rematch has to count by itself.
 pub data Cost { gap: Int, repeats: Int, is_rematch: Bool }

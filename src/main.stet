@@ -10,7 +10,7 @@ import scan
 import system
 import ./failure { Failure }
 import ./legacy { OldScript }
-import ./names { Mention }
+import ./names { NonBlank }
 import ./night { Leeway, Night }
 import ./outcome { Outcome }
 import ./report
@@ -25,7 +25,7 @@ data Options {
   tonight: cli.File,      // a JSON file of the roles, the friends and their wishes
   scores: cli.File,       // a CSV file of past games, with the columns name, role and score
   season: cli.File?,      // a JSON file of past nights, for taking turns on the bench
-  save: Mention?,         // add tonight's lineup to the season, under this name
+  save: NonBlank?,        // add tonight's lineup to the season, under this name
   close_enough: Leeway?,  // count every rating gap up to N as equally even
 } where save is none or season is not none, "--save needs --season"
 
@@ -123,12 +123,12 @@ fn pick_sides(night: Night, past: [Score]) -> Outcome {
 }
 
 // The night that's picked for is tonight's, after the season's nights, but for one that's redone.
-spec fn is_after(asked: Night, night: Night, kept: Kept, save: Mention?) -> Bool {
+spec fn is_after(asked: Night, night: Night, kept: Kept, save: NonBlank?) -> Bool {
   is_redone = save is not none and kept.nights.last()?.night == save
   follows(asked, night, kept.nights[..kept.nights.size - Int(is_redone)])
 }
 
-fn pick_in_season(file: cli.File, save: Mention?, night: Night, past: [Score]) -> Outcome {
+fn pick_in_season(file: cli.File, save: NonBlank?, night: Night, past: [Score]) -> Outcome {
   // Only a lineup that was just picked is saved, and only to the season that it was picked after.
   claim before season_file.save(saved_to, kept, record) {
     saved_to == file

@@ -4,7 +4,9 @@ import ./night { Friend, Role, Side }
 
 type ModelRank = (Int, Bool, Int, Int, Int, Int)
 
-// The tickets' rules, in their order, where less is better. It's none if a party is parted.
+// How README.md says that lineups are compared: by the gap unless it's close enough, a rematch,
+// streaks, favorites, repeated pairs and the gap again. Less is better. It's none if a party is
+// parted.
 fn model_rank(night: Night, ratings: Ratings, leeway: Int, places: [Place]) -> ModelRank? {
   (gap, pairs, is_same_match) = try judge(night, ratings, places)
   var streaks = 0, pleased = 0

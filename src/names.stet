@@ -1,4 +1,4 @@
-// The names of friends and roles, which have to match between the two files.
+// The names of friends, roles and nights, and which spellings of them are too alike to tell apart.
 import printf
 import unicode
 
@@ -6,8 +6,9 @@ import unicode
 pub type Name = Text
   where not is_blank(it) and it == trim(it), "can't be blank, or have a space at either end"
 
-// A name in a wish, which is then looked up among tonight's friends or roles.
-pub type Mention = Text where not is_blank(it), "can't be blank"
+// A night's name, or a name in a wish, which is then looked up among tonight's friends or roles.
+// Unlike a Name, it may have a space at either end.
+pub type NonBlank = Text where not is_blank(it), "can't be blank"
 
 pub fn is_blank(text: Str) -> Bool { text.chars.all(c => c.is_space() or is_invisible(c)) }
 

@@ -23,6 +23,8 @@ pub table opposite(side: Side?) -> Side? {
 pub type Seats = Int where 1 <= it <= max_side_size
 pub data Role { name: Text, seats: Seats }
 
+// Tonight's file says nothing of `played` or `streak`, so they hold mere defaults until
+// `scores.apply` and `season.apply` fill them in. With a season, that also gives `last_side`.
 pub data Friend {
   name: Text,
   refused: List<RoleId> = [],

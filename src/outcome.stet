@@ -117,7 +117,7 @@ pub fn decide(night: Night, ratings: Ratings, old_places: [Place]) -> Outcome {
   found = if night.weighs_fairness() {
     matchup.fairest_lineup(night, ratings, leeway(night, old_cost.gap, old_fault))
   } else {
-    search.best_lineup(night, ratings)
+    search.least_cost_lineup(night, ratings)
   }
 
   places = found else fail why_no_lineup(night)

@@ -14,13 +14,13 @@ pub fn text(outcome: Outcome) -> Text {
       + side_section(outcome, :blue)
       + "\n"
       + (if bench(outcome).is_empty() { "" } else { bench(outcome) + "\n" })
-      + gaps(outcome)
+      + summary(outcome)
 
   sections = [
     side_section(outcome, :red),
     side_section(outcome, :blue),
     bench(outcome),
-    gaps(outcome),
+    summary(outcome),
   ]
   sections.filter(section => not section.is_empty()).join("\n")
 }
@@ -130,7 +130,8 @@ fn bench_row(night: Night, id: FriendId) -> Text {
   if night.has_season { "  {friend.name} (streak {friend.streak})" } else { "  {friend.name}" }
 }
 
-fn gaps(outcome: Outcome) -> Text {
+// The last lines: both gaps, and the repeated pairs and favorite roles if those count tonight.
+fn summary(outcome: Outcome) -> Text {
   var lines = line("Rating gap: {outcome.cost.gap}")
   remark = outcome.old_fault.map(fault => " (not legal: {describe(outcome.night, fault)})") else ""
   lines.add(line("Old draft's gap: {outcome.old_cost.gap}{remark}"))

@@ -1,5 +1,8 @@
-// Finds the best lineup by meeting in the middle: it lists the partial lineups of each half of the
-// group, and joins the two that fit together and best cancel each other's lead.
+// Finds the lineup with the least Cost, which is the one that's picked when there's no season,
+// likes or --close-enough. Otherwise matchup.stet finds the one with the least Rank.
+//
+// It meets in the middle: it lists the partial lineups of each half of the group, and joins the two
+// that fit together and best cancel each other's lead.
 part proofs/search
 
 import ./balance { Cost, Ratings, gap, is_rematch, rates_everyone, repeats }
@@ -16,7 +19,7 @@ import ./shape {
 }
 
 // Returns none if no lineup keeps the rules.
-pub fn best_lineup(night: Night, ratings: Ratings) -> List<Place>? {
+pub fn least_cost_lineup(night: Night, ratings: Ratings) -> List<Place>? {
   proved require rates_everyone(night, ratings)
   claim never panics
   claim if result is some(places) { is_legal(night, places) }
@@ -80,8 +83,8 @@ pub fn best_lineup(night: Night, ratings: Ratings) -> List<Place>? {
   places
 }
 
-// Any split and any order give a best lineup. There are far fewer shapes if each party is placed in
-// one go, and if last night's teammates are in the same half.
+// Any split and any order give the least cost. There are far fewer shapes if each party is placed
+// in one go, and if last night's teammates are in the same half.
 fn split_group(night: Night) -> (List<FriendId>, List<FriendId>) {
   claim are_halves(night.friends.size, result.0, result.1)
   claim has_no_repeats(result.0) and has_no_repeats(result.1)

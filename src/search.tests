@@ -2,7 +2,7 @@ import ./model { all_seats, each_lineup, judge, small_night }
 import ./night { Friend, Role, Side }
 
 fn expect_best(night: Night, ratings: Ratings) {
-  found = best_lineup(night, ratings)
+  found = least_cost_lineup(night, ratings)
   var places = List.filled(night.friends.size, Place.sits_out)
   var best: (Int, Int, Bool)? = none, is_listed = false
   each_lineup(night, all_seats(night), edit places, lineup => {
@@ -25,7 +25,7 @@ test "small nights are a mix of possible and impossible ones" {
   for seed in 0..200 {
     (night, ratings) = small_night(u64(seed))
     expect_best(night, ratings)
-    if best_lineup(night, ratings) is not none { possible += 1 }
+    if least_cost_lineup(night, ratings) is not none { possible += 1 }
   }
 
   expect 60 <= possible <= 170
@@ -38,7 +38,7 @@ test "two parties of eight give the widest gap there can be" {
   }
 
   ratings: Ratings = List.filled_by(16, id => [100 * (id % 2)])
-  expect judge(night, ratings, best_lineup(night, ratings) else []) == (800, 0, false)
+  expect judge(night, ratings, least_cost_lineup(night, ratings) else []) == (800, 0, false)
 }
 
 test "last night's teams are broken up, but only if that costs nothing" {
@@ -49,9 +49,9 @@ test "last night's teams are broken up, but only if that costs nothing" {
   }
 
   tied: Ratings = [[60], [40], [60], [40]]
-  expect judge(night, tied, best_lineup(night, tied) else []) == (0, 0, false)
+  expect judge(night, tied, least_cost_lineup(night, tied) else []) == (0, 0, false)
   untied: Ratings = [[61], [39], [60], [40]]
-  expect judge(night, untied, best_lineup(night, untied) else []) == (0, 2, true)
+  expect judge(night, untied, least_cost_lineup(night, untied) else []) == (0, 2, true)
 }
 
 test "with one on a side, the search agrees with trying every lineup after any match" {

@@ -1,11 +1,11 @@
 // The nights that have been played so far, which give each friend a streak and last night's side.
 import json { Json }
 import ./lineup { Place }
-import ./names { Mention, Name, are_alike, near_misses, spelled_out }
+import ./names { NonBlank, Name, are_alike, near_misses, spelled_out }
 import ./night { Friend, Night, Side }
 
 // One night of the season. It may name friends who haven't come tonight.
-pub data Record { night: Mention, red: List<Name>, blue: List<Name>, out: List<Name> }
+pub data Record { night: NonBlank, red: List<Name>, blue: List<Name>, out: List<Name> }
 pub Record is Json { is_saved = true }
 
 fn Record.names(self) -> List<Text> { (@red + @blue + @out).map(name => name) }
@@ -206,7 +206,7 @@ pub proof fn redoing_starts_afresh(nights: [Record], tonight: Record) {
   }
 }
 
-pub fn Record.of(name: Mention, night: Night, places: [Place]) -> Record {
+pub fn Record.of(name: NonBlank, night: Night, places: [Place]) -> Record {
   require places.size == night.friends.size
   claim result.night == name
   claim lists(result.red, night, places, :red) and lists(result.blue, night, places, :blue)

@@ -3,7 +3,7 @@ part proofs/tonight
 
 import json { Json }
 import ./lineup { Place, is_legal, every_role_is_covered, nobody_is_miscast, parties_stay_together }
-import ./names { Mention, Name, are_alike, near_misses, spelled_out }
+import ./names { NonBlank, Name, are_alike, near_misses, spelled_out }
 import ./night {
   Leeway, Friend, FriendId, Night, Role, RoleId, Seats, Side, max_friends, max_side_size,
 }
@@ -12,11 +12,11 @@ import ./parties { grants, keeps_whole }
 data File is Json {
   roles: Map<Name, Seats>,
   friends: List<Entry>,
-  together: List<List<Mention>> = [],
+  together: List<List<NonBlank>> = [],
   last_night: LastNight = LastNight { red: [], blue: [] },
 }
 
-data Entry is Json { name: Name, refuses: List<Mention> = [], likes: List<Mention> = [] }
+data Entry is Json { name: Name, refuses: List<NonBlank> = [], likes: List<NonBlank> = [] }
 
 // An entry's two lists of roles. A message uses these names as verbs.
 pub type Wish = refuses | likes
@@ -264,7 +264,7 @@ fn Entry.find_roles(self, wish: Wish, roles: [Role]) -> List<RoleId> {
   found
 }
 
-fn Entry.listed(self, wish: Wish) -> [Mention] {
+fn Entry.listed(self, wish: Wish) -> [NonBlank] {
   match wish {
     :refuses => @refuses
     :likes => @likes

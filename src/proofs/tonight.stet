@@ -6,7 +6,7 @@ spec fn File.id_of(self, name: Str) -> Int {
 }
 
 // These are the roles with these names, in the same order.
-spec fn are_named(ids: [RoleId], names: [Mention], roles: [Role]) -> Bool {
+spec fn are_named(ids: [RoleId], names: [NonBlank], roles: [Role]) -> Bool {
   ids.size == names.size and every at, id in ids { id < roles.size and roles[id].name == names[at] }
 }
 
