@@ -1,7 +1,6 @@
-"""The rules and the best cost, straight from tonight's file. It shares nothing with the search: it
-lists whole teams, and tries every two of them."""
+"""The rules and the best lineup, straight from tonight's file, the scores and the season. It shares nothing with
+the searches: it lists whole teams, and tries every two of them."""
 
-import re
 from collections import Counter, defaultdict
 from itertools import combinations
 
@@ -24,6 +23,10 @@ def is_legal(night, picks):
         and parts_nobody(night, set(side))
         for side in sides
     )
+
+
+def gap_of(ratings, picks):
+    return abs(sum(ratings[name][role] * (1 if side == "red" else -1) for name, (side, role) in picks.items()))
 
 
 def repeats_in(night, team):
@@ -62,16 +65,8 @@ def party_of(night, name):
     return party
 
 
-def check_benched(night, stderr):
-    """Just those who can never play are named, once each."""
-
-    def named(words):
-        return [re.findall(r"friend\d+", line) for line in stderr.splitlines() if words in line]
-
-    benched = never_playing(night)
-    placeless = [name for name in benched if len(party_of(night, name)) <= sum(night["roles"].values())]
-    assert named("leave them no place") == ([placeless] if placeless else [])
-    assert sorted(sum(named("a side has only"), placeless)) == sorted(benched)
+def is_in_large_party(night, name):
+    return len(party_of(night, name)) > sum(night["roles"].values())
 
 
 def best_cost(night, ratings):
@@ -100,13 +95,13 @@ def streak_of(season, name):
     return streak
 
 
-def favorites_of(night, ratings):
-    """`night["played"]` has the (name, role) of each score."""
+def favorites_of(night, ratings, scores):
+    played = {(name, role) for name, role, _ in scores}
     favorites = {}
     for friend in night["friends"]:
         name = friend["name"]
         willing = [role for role in night["roles"] if role not in friend["refuses"]]
-        known = {role: ratings[name][role] for role in willing if (name, role) in night["played"]}
+        known = {role: ratings[name][role] for role in willing if (name, role) in played}
         favorites[name] = friend["likes"] or [role for role in known if known[role] == max(known.values())] or willing
     return favorites
 
@@ -116,9 +111,9 @@ def is_rematch(night, red, blue):
     return {red, blue} == {frozenset(names & team) for team in night["last_night"].values()}
 
 
-def totals_by_favorites(night, ratings):
+def totals_by_favorites(night, ratings, favorites):
     """Like totals_by_team, but each team has such a number for each count of players in a favorite role."""
-    refusals, favorites = refusals_of(night), favorites_of(night, ratings)
+    refusals = refusals_of(night)
     teams = {frozenset(): {0: 1}}
     for role in Counter(night["roles"]).elements():
         larger = defaultdict(lambda: defaultdict(int))
@@ -132,10 +127,11 @@ def totals_by_favorites(night, ratings):
     return teams
 
 
-def best_rank(night, ratings, streaks, close_enough, widest):
+def best_rank(night, ratings, favorites, streaks, close_enough, widest):
     """Returns the least (gap unless it's close enough, is rematch, -streaks, -favorites, repeats, gap) of any
     lineup whose gap is at most `widest`, or None if there isn't one."""
-    names, totals, by_count = set(streaks), totals_by_team(night, ratings), totals_by_favorites(night, ratings)
+    names, totals = set(streaks), totals_by_team(night, ratings)
+    by_count = totals_by_favorites(night, ratings, favorites)
     team_streaks = {team: sum(streaks[name] for name in team) for team in totals}
     everyone = sum(streaks.values())
     best = None
