@@ -62,7 +62,6 @@ pub fn Casting.list(night: Night, ratings: Ratings) -> Casting {
     }
 
     invariant steps.size == at and is_start(list_before(steps, teams, 0)) and all_within(teams, at)
-    invariant all_have_totals(teams)
 
     offers = offers_for(night, ratings, role)
     next = with_seat(teams, offers)

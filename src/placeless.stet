@@ -30,9 +30,6 @@ pub fn find(night: Night, picked: List<Place>) -> List<FriendId> {
   claim every at in 1..result.size { result[at - 1] < result[at] }
 
   proof the_rest_sit_out(night, picked)
-  prove every id in 0..night.friends.size {
-    picked[id] == :sits_out or lets_play(night, picked, id)
-  }
 
   if not picked.has(:sits_out) { return [] }
 

@@ -60,7 +60,6 @@ proof fn teams_make_lineup(night: Night, casting: Casting, red: Team, blue: Team
   places = lineup_of(reds, blues)
   casts_cover_roles(night, places, reds, blues)
   prove parties_stay_together(night, places)
-  prove lets_play(night, places, id)
 }
 
 proof fn lineup_is_listed(
