@@ -35,11 +35,17 @@ Warning is Shown {
 
         words
       }
-      :blank_rows(count, first_line) => "the scores have {counted(count, "row")} with a blank name or role, first on line {first_line}, and those games aren't counted for anyone"
+      :blank_rows(count, first_line) => {
+        "the scores have {counted(count, "row")} with a blank name or role, first on line {first_line}, and those games aren't counted for anyone"
+      }
       :new_season(file) => "{file} wasn't there, so it's a new season"
       :redone(night) => "the night {night} was already saved, so it's redone and replaced"
-      :large_party(party, side_size) => "{party} sit out, because they asked to stay together and a side has only {counted(side_size, "seat")}"
-      :placeless(names) => "{in_a_list(names)} can't play, because the refusals and requests to stay together leave them no place"
+      :large_party(party, side_size) => {
+        "{party} sit out, because they asked to stay together and a side has only {counted(side_size, "seat")}"
+      }
+      :placeless(names) => {
+        "{in_a_list(names)} can't play, because the refusals and requests to stay together leave them no place"
+      }
       :lowered(gap) => "--close-enough is lowered to {gap}, which is the old draft's gap"
     }
   }

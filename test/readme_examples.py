@@ -28,6 +28,6 @@ for introduction, indented in blocks:
         checked += 1
     elif block != "stet build\n":
         for command in block.splitlines():
-            output = subprocess.run(command, shell=True, stdout=subprocess.PIPE, text=True, check=True, timeout=120).stdout
+            output = subprocess.check_output(command, shell=True, text=True, timeout=120)
 
 assert checked >= 4
